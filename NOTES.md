@@ -1,0 +1,15 @@
+# Notes
+
+## Open questions about the spec
+- **How much correction is too much?** The spec gives no figure. Here a trip may be corrected by a tenth of its counted boardings plus exits, rounded down, and by 2 if that's more.
+- **What's a stretch, and what makes it busy?** Here it's the ride from one stop to the next, in one direction, ranked by its riders added up over the summary's trips.
+- **Should a summary wait for a trip that nobody has sent yet?** Here it's refused at once, with that trip's id, since a typing mistake would otherwise look like a slow trip.
+- **Who may call?** The spec names no accounts, so anyone who can reach the address may send and read any trip.
+
+## Rules that must always hold
+1. A corrected bus never carries fewer than nobody, and it ends its trip empty.
+2. Nobody gets off before boarding.
+3. Each table holds whole passengers, and matches the corrected counts at every stop.
+4. My counts are changed no more than they have to be, and my trip is rejected exactly when that's too much.
+5. A summary waits for every trip that I named, counts each accepted one once, and names each rejected one.
+6. A trip that the server has confirmed is never lost or replaced, and it finishes whatever happens to other trips or to my connection.
