@@ -1,0 +1,48 @@
+// Parses a line into a request. README.md lists the commands.
+import ./counts { Counts }
+import ./refusal { Refusal }
+import ./trips { StopName, Trip, TripId }
+
+pub type Request = | trip(id: TripId, trip: Trip)
+
+pub fn parse(line: [u8]) -> Request {
+  text = line.utf8_lossy()
+  words = text.words().list()
+  match words[..] {
+    ["TRIP", id, ..] => :trip(parse_id(id), parse_trip(words[2..]))
+    ["TRIP"] => fail Refusal.bad(:id)
+    else => fail Refusal.unknown
+  }
+}
+
+fn parse_id(word: Str) -> TripId { TripId.of(word) else fail Refusal.bad(:id) }
+
+data Stop { name: StopName, boardings: Size, exits: Size }
+
+fn parse_trip(words: [Str]) -> Trip {
+  if not (2 <= words.size <= trips.max_stops) { fail Refusal.bad(:stop_count) }
+  stops = words.map(word => parse_stop(word) else fail Refusal.bad(:stop))
+  Trip {
+    stops: stops.map(stop => stop.name),
+    counted: Counts {
+      boardings: stops.map(stop => stop.boardings),
+      exits: stops.map(stop => stop.exits),
+    },
+  }
+}
+
+// Reads NAME:BOARDINGS:EXITS from the right, since many agencies' stop ids contain colons.
+fn parse_stop(word: Str) -> Stop? {
+  (rest, exits) = word.cut_last(':')
+  (name, boardings) = rest.cut_last(':')
+  Stop {
+    name: try StopName.of(name),
+    boardings: try parse_door_count(try boardings),
+    exits: try parse_door_count(try exits),
+  }
+}
+
+fn parse_door_count(word: Str) -> Size? {
+  count = try word.parse_digits(10)
+  if count <= trips.max_door_count { count } else { none }
+}

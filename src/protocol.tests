@@ -1,0 +1,26 @@
+test "a trip is read stop by stop, and a stop's name may contain colons" {
+  counted = Counts { boardings: [999, 0], exits: [1, 7] }
+  expect parse("TRIP t1  Depot:999:1 de:08:42:0:7")
+    == :trip("t1", Trip { stops: ["Depot", "de:08:42"], counted })
+}
+
+test "a malformed stop is refused" {
+  stop =
+    each("A", "A:1", ":1:1", "A::1", "A:1:", "A:-1:0", "A:1.5:0", "A:1000:0", "A:0:1000", "É:1:1")
+  expect parse("TRIP t1 {stop} B:0:1") fails :bad(:stop)
+}
+
+test "a trip has from 2 to 250 stops" {
+  count = each(0, 1, 2, 250, 251)
+  line = "TRIP t1{" A:0:0".repeat(count)}"
+  if count is 2 | 250 {
+    expect parse(line) is :trip(_, trip) and trip.stops.size == count
+  } else {
+    expect parse(line) fails :bad(:stop_count)
+  }
+}
+
+expect parse("TRIP t1 A:99999999999999999999:0 B:0:1") fails :bad(:stop)
+expect parse("TRIP {"x".repeat(65)} A:1:0 B:0:1") fails :bad(:id)
+expect parse("TRIP") fails :bad(:id)
+expect parse("") fails :unknown
