@@ -5,3 +5,42 @@ pub data Counts { boardings: List<Size>, exits: List<Size> }
   where boardings.size == exits.size and boardings.size >= 2
 
 pub fn Counts.stop_count(self) -> Size { @boardings.size }
+
+// How many people are on the bus as it leaves a stop.
+pub spec fn Counts.load_after(self, stop: Int) -> Int {
+  @boardings[..stop + 1].sum() - @exits[..stop + 1].sum()
+}
+
+// How many people stay on through a stop: those who boarded before it, less all who have got off.
+pub spec fn Counts.staying_at(self, stop: Int) -> Int {
+  @boardings[..stop].sum() - @exits[..stop + 1].sum()
+}
+
+// Whether a real bus could have these counts: everyone who gets off boarded at an earlier stop, and
+// everyone who boards gets off.
+pub spec fn Counts.is_possible(self) -> Bool {
+  (every stop in 0..@boardings.size { @staying_at(stop) >= 0 }) and @boardings.sum() == @exits.sum()
+}
+
+// Returns how many people are on the bus as it leaves each stop.
+pub fn Counts.loads(self) -> List<Int> {
+  claim result.size == @boardings.size
+  claim every stop, load in result { load == @load_after(stop) }
+
+  // **Loads.** They're never negative, and the bus ends its trip empty.
+  claim if @is_possible() {
+    (every load in result { load >= 0 }) and result.last() == some(0)
+  }
+
+  var loads = List<Int>(), aboard = 0
+  for stop in 0..@stop_count() {
+    invariant aboard == @boardings[..stop].sum() - @exits[..stop].sum()
+
+    aboard += @boardings[stop] - @exits[stop]
+    loads.push(aboard)
+  }
+
+  loads
+}
+
+expect Counts { boardings: [3, 0, 2, 0], exits: [0, 4, 0, 1] }.loads() == [3, -1, 1, 0]

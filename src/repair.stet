@@ -1,0 +1,130 @@
+// Corrects a trip's counts by as little as it takes to make them possible.
+//
+// Counters miss people, so a correction adds the boardings and exits that must have been missed.
+// The only counts that it removes are those that nothing could explain: exits at the first stop,
+// and boardings at the last.
+import ./counts { Counts }
+
+const allowed_percent = 10
+const always_allowed = 2  // Otherwise one missed person would reject a quiet trip.
+
+// Both figures are numbers of boardings and exits to add or remove.
+pub data TooMuchCorrection { needed: Int, allowed: Int }
+
+pub fn correct(counted: Counts) -> Counts {
+  claim if succeeds {
+    result.is_possible() and result.boardings.size == counted.boardings.size
+  }
+
+  needed = correction_needed(counted)
+  allowed = correction_allowed(counted)
+  if needed > allowed { fail TooMuchCorrection { needed, allowed } }
+
+  with_missed_exits(with_missed_boardings(without_impossible_ends(counted)))
+}
+
+fn correction_allowed(counted: Counts) -> Int {
+  max((counted.boardings.sum() + counted.exits.sum()) * allowed_percent / 100, always_allowed)
+}
+
+// Returns how many boardings and exits have to be added or removed.
+pub fn correction_needed(counted: Counts) -> Int {
+  var aboard = 0, unexplained_exits = 0
+  for stop in 0..counted.stop_count() {
+    missed = max(counted.exits[stop] - aboard, 0)
+    unexplained_exits += missed
+    aboard += missed - counted.exits[stop] + counted.boardings[stop]
+  }
+
+  unexplained_exits + aboard
+}
+
+fn without_impossible_ends(take counts: Counts) -> Counts {
+  counts.exits[0] = 0
+  counts.boardings[counts.stop_count() - 1] = 0
+  counts
+}
+
+// Wherever more people get off than are aboard, adds boardings at the stops before.
+fn with_missed_boardings(counts: Counts) -> Counts {
+  proved require counts.exits[0] == 0
+  claim result.exits == counts.exits and result.boardings.last() == counts.boardings.last()
+  claim every stop in 0..counts.exits.size { result.staying_at(stop) >= 0 }
+
+  var boardings = counts.boardings, aboard = 0
+  for stop, exiting in counts.exits {
+    invariant boardings.size == counts.boardings.size
+    invariant boardings.last() == counts.boardings.last()
+    invariant aboard == boardings[..stop].sum() - counts.exits[..stop].sum()
+    invariant every done in 0..stop { boardings[..done].sum() >= counts.exits[..done + 1].sum() }
+
+    missed = max(exiting - aboard, 0)
+    add_missed(edit boardings, counts.boardings, 0, stop, missed)
+    aboard += missed - exiting + boardings[stop]
+  }
+
+  Counts { boardings, exits: counts.exits }
+}
+
+// Wherever more people board than get off later, adds exits at the stops after.
+fn with_missed_exits(counts: Counts) -> Counts {
+  proved require counts.boardings.last() == some(0)
+  proved require every stop in 0..counts.exits.size { counts.staying_at(stop) >= 0 }
+  claim result.boardings == counts.boardings and result.is_possible()
+
+  var exits = counts.exits, aboard = 0
+  for stop, boarding in reverse counts.boardings {
+    invariant exits.size == counts.exits.size
+    invariant aboard == exits[stop..].sum() - counts.boardings[stop..].sum()
+    invariant every early in 0..min(stop + 1, exits.size) { exits[early] == counts.exits[early] }
+    invariant exits.sum() <= counts.boardings.sum()
+    invariant every done in stop..exits.size {
+      exits[done + 1..].sum() >= counts.boardings[done..].sum()
+    }
+
+    missed = max(boarding - aboard, 0)
+    add_missed(edit exits, counts.exits, stop + 1, exits.size, missed)
+    aboard += missed - boarding + exits[stop]
+  }
+
+  Counts { boardings: counts.boardings, exits }
+}
+
+// Shares `missed` people among the stops in `start..end`, in proportion to what was counted there,
+// since a busy door misses more people than a quiet one.
+fn add_missed(edit corrected: List<Size>, counted: [Size], start: Size, end: Size, missed: Size) {
+  proved require start <= end <= corrected.size and corrected.size == counted.size
+  proved require start < end or missed == 0
+  claim is_raised(old corrected, corrected, start, end)
+  claim corrected.sum() == (old corrected).sum() + missed
+
+  for added in 0..missed {
+    invariant is_raised(old corrected, corrected, start, end)
+    invariant corrected.sum() == (old corrected).sum() + added
+
+    corrected[likeliest_miss(corrected, counted, start, end)] += 1
+  }
+}
+
+// Picks the stop for the next missed person by the Sainte-Laguë method, which keeps whole shares
+// proportional however many more follow. The earliest stop wins a tie.
+fn likeliest_miss(corrected: [Size], counted: [Size], start: Size, end: Size) -> Size {
+  proved require start < end <= corrected.size and corrected.size == counted.size
+  claim start <= result < end
+
+  var best = start
+  for stop in start + 1..end {
+    divisor = 2 * (corrected[stop] - counted[stop]) + 1
+    best_divisor = 2 * (corrected[best] - counted[best]) + 1
+    if counted[stop] * best_divisor > counted[best] * divisor { best = stop }
+  }
+
+  best
+}
+
+// No count has gone down, and only those in `start..end` have gone up.
+spec fn is_raised(before: [Size], after: [Size], start: Int, end: Int) -> Bool {
+  after.size == before.size and every stop in 0..before.size {
+    if start <= stop < end { after[stop] >= before[stop] } else { after[stop] == before[stop] }
+  }
+}
