@@ -4,6 +4,7 @@
 // The only counts that it removes are those that nothing could explain: exits at the first stop,
 // and boardings at the last.
 import ./counts { Counts }
+import ./distances { distance, distance_before, least_correction, shortfall }
 
 const allowed_percent = 10
 const always_allowed = 2  // Otherwise one missed person would reject a quiet trip.
@@ -16,11 +17,20 @@ pub fn correct(counted: Counts) -> Counts {
     result.is_possible() and result.boardings.size == counted.boardings.size
   }
 
+  // **Small corrections.** See `none_is_closer` for why nothing smaller would do.
+  spec least = least_correction(counted)
+  claim if succeeds { distance(counted, result) == least }
+  claim fails == (least > 2 and 10 * least > counted.boardings.sum() + counted.exits.sum())
+
   needed = correction_needed(counted)
   allowed = correction_allowed(counted)
   if needed > allowed { fail TooMuchCorrection { needed, allowed } }
 
-  with_missed_exits(with_missed_boardings(without_impossible_ends(counted)))
+  trimmed = without_impossible_ends(counted)
+  corrected = with_missed_exits(with_missed_boardings(trimmed))
+  proof trimming_lowers_shortfall(counted, trimmed, counted.boardings.size)
+  proof distance_from_totals(counted, trimmed, corrected, counted.boardings.size)
+  corrected
 }
 
 fn correction_allowed(counted: Counts) -> Int {
@@ -28,9 +38,14 @@ fn correction_allowed(counted: Counts) -> Int {
 }
 
 // Returns how many boardings and exits have to be added or removed.
-pub fn correction_needed(counted: Counts) -> Int {
+fn correction_needed(counted: Counts) -> Int {
+  claim result == least_correction(counted)
+
   var aboard = 0, unexplained_exits = 0
   for stop in 0..counted.stop_count() {
+    invariant unexplained_exits == shortfall(counted, stop)
+    invariant aboard == counted.load_after(stop - 1) + unexplained_exits
+
     missed = max(counted.exits[stop] - aboard, 0)
     unexplained_exits += missed
     aboard += missed - counted.exits[stop] + counted.boardings[stop]
@@ -40,6 +55,8 @@ pub fn correction_needed(counted: Counts) -> Int {
 }
 
 fn without_impossible_ends(take counts: Counts) -> Counts {
+  claim is_trimmed(old counts, result)
+
   counts.exits[0] = 0
   counts.boardings[counts.stop_count() - 1] = 0
   counts
@@ -48,13 +65,15 @@ fn without_impossible_ends(take counts: Counts) -> Counts {
 // Wherever more people get off than are aboard, adds boardings at the stops before.
 fn with_missed_boardings(counts: Counts) -> Counts {
   proved require counts.exits[0] == 0
-  claim result.exits == counts.exits and result.boardings.last() == counts.boardings.last()
+  claim result.exits == counts.exits
   claim every stop in 0..counts.exits.size { result.staying_at(stop) >= 0 }
+  claim is_raised(counts.boardings, result.boardings, 0, counts.exits.size - 1)
+  claim result.boardings.sum() == counts.boardings.sum() + shortfall(counts, counts.exits.size)
 
   var boardings = counts.boardings, aboard = 0
   for stop, exiting in counts.exits {
-    invariant boardings.size == counts.boardings.size
-    invariant boardings.last() == counts.boardings.last()
+    invariant is_raised(counts.boardings, boardings, 0, stop - 1)
+    invariant aboard == counts.load_after(stop - 1) + shortfall(counts, stop)
     invariant aboard == boardings[..stop].sum() - counts.exits[..stop].sum()
     invariant every done in 0..stop { boardings[..done].sum() >= counts.exits[..done + 1].sum() }
 
@@ -71,12 +90,12 @@ fn with_missed_exits(counts: Counts) -> Counts {
   proved require counts.boardings.last() == some(0)
   proved require every stop in 0..counts.exits.size { counts.staying_at(stop) >= 0 }
   claim result.boardings == counts.boardings and result.is_possible()
+  claim is_raised(counts.exits, result.exits, 1, counts.exits.size)
 
   var exits = counts.exits, aboard = 0
   for stop, boarding in reverse counts.boardings {
-    invariant exits.size == counts.exits.size
+    invariant is_raised(counts.exits, exits, stop + 1, counts.exits.size)
     invariant aboard == exits[stop..].sum() - counts.boardings[stop..].sum()
-    invariant every early in 0..min(stop + 1, exits.size) { exits[early] == counts.exits[early] }
     invariant exits.sum() <= counts.boardings.sum()
     invariant every done in stop..exits.size {
       exits[done + 1..].sum() >= counts.boardings[done..].sum()
@@ -122,9 +141,41 @@ fn likeliest_miss(corrected: [Size], counted: [Size], start: Size, end: Size) ->
   best
 }
 
+// ## Proofs
+
 // No count has gone down, and only those in `start..end` have gone up.
 spec fn is_raised(before: [Size], after: [Size], start: Int, end: Int) -> Bool {
   after.size == before.size and every stop in 0..before.size {
     if start <= stop < end { after[stop] >= before[stop] } else { after[stop] == before[stop] }
   }
+}
+
+spec fn is_trimmed(counted: Counts, trimmed: Counts) -> Bool {
+  trimmed.exits == counted.exits.with_item_at(0, 0)
+    and trimmed.boardings == counted.boardings.with_item_at(counted.boardings.size - 1, 0)
+}
+
+proof fn trimming_lowers_shortfall(counted: Counts, trimmed: Counts, end: Int) {
+  require is_trimmed(counted, trimmed), 1 <= end <= counted.boardings.size
+  claim shortfall(trimmed, end) == shortfall(counted, end) - counted.exits[0]
+  claim trimmed.staying_at(end - 1) == counted.staying_at(end - 1) + counted.exits[0]
+
+  if end > 1 { trimming_lowers_shortfall(counted, trimmed, end - 1) }
+}
+
+// Trimming only lowers counts, and the rest only raises others, so the totals give the distance.
+proof fn distance_from_totals(counted: Counts, trimmed: Counts, corrected: Counts, end: Int) {
+  require is_trimmed(counted, trimmed), 0 <= end <= counted.boardings.size
+  require is_raised(trimmed.boardings, corrected.boardings, 0, counted.boardings.size - 1)
+  require is_raised(trimmed.exits, corrected.exits, 1, counted.boardings.size)
+
+  spec removed = total_before(counted, end) - total_before(trimmed, end)
+  spec added = total_before(corrected, end) - total_before(trimmed, end)
+  claim distance_before(counted, corrected, end) == removed + added
+
+  if end > 0 { distance_from_totals(counted, trimmed, corrected, end - 1) }
+}
+
+spec fn total_before(counts: Counts, end: Int) -> Int {
+  counts.boardings[..end].sum() + counts.exits[..end].sum()
 }
