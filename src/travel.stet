@@ -1,0 +1,92 @@
+// Estimates how many whole passengers rode between each pair of a trip's stops.
+import ./counts { Counts }
+import ./scaling { is_triangle }
+
+// `arrivals[to][from]` is how many rode from one stop to a later one. A stop's list only has
+// entries for the stops before it, so there's no place for someone who got off before boarding.
+pub data TravelTable { arrivals: List<List<Size>> }
+
+pub spec fn TravelTable.matches(self, counts: Counts) -> Bool {
+  is_triangle(@arrivals, counts.boardings.size)
+    and (every to, origins in @arrivals { origins.sum() == counts.exits[to] })
+    and (every from, boarded in counts.boardings { rides_from(@arrivals, from) == boarded })
+}
+
+spec fn rides_from(arrivals: [List<Size>], from: Int) -> Int {
+  arrivals.sum(origins => origins.get(from) else 0)
+}
+
+pub fn estimate(counts: Counts) -> TravelTable {
+  proved require counts.is_possible()
+  claim result.matches(counts)
+
+  to_whole_passengers(counts, scaling.fit(counts))
+}
+
+// Follows the bus along its route, and at each stop lets off the counted number from among those
+// aboard. The fitted table only chooses who, so no rounding error can spoil the totals.
+fn to_whole_passengers(counts: Counts, fitted: [List<F64>]) -> TravelTable {
+  proved require counts.is_possible() and is_triangle(fitted, counts.boardings.size)
+  claim result.matches(counts)
+
+  var arrivals = List<List<Size>>()
+
+  // For each origin, how many are still aboard, and how many of those the fitted table has let off.
+  // Carrying the fractions forward keeps many small shares from all being rounded to nobody.
+  var aboard = List<Size>(), overdue = List<F64>()
+  for stop, exiting in counts.exits {
+    invariant is_triangle(arrivals, stop) and aboard.size == stop and overdue.size == stop
+    invariant aboard.sum() == counts.load_after(stop - 1)
+    invariant every to, origins in arrivals { origins.sum() == counts.exits[to] }
+    invariant every from in 0..stop {
+      rides_from(arrivals, from) + aboard[from] == counts.boardings[from]
+    }
+
+    invariant every from in stop..counts.exits.size { rides_from(arrivals, from) == 0 }
+
+    for from, riders in fitted[stop] { overdue[from] += riders }
+    arrivals.push(let_off(edit aboard, edit overdue, exiting))
+    aboard.push(counts.boardings[stop])
+    overdue.push(0.0)
+  }
+
+  TravelTable { arrivals }
+}
+
+// Returns how many from each origin got off.
+fn let_off(edit aboard: List<Size>, edit overdue: List<F64>, exiting: Size) -> List<Size> {
+  proved require exiting <= aboard.sum() and overdue.size == aboard.size
+  claim aboard.size == old aboard.size
+    and overdue.size == aboard.size
+    and result.size == aboard.size
+  claim result.sum() == exiting and aboard.sum() == (old aboard).sum() - exiting
+  claim every from in 0..aboard.size { result[from] + aboard[from] == (old aboard)[from] }
+
+  var leaving: List<Size> = List.filled(aboard.size, 0)
+  for left in 0..exiting {
+    invariant aboard.size == old aboard.size and leaving.size == aboard.size
+    invariant leaving.sum() == left and aboard.sum() == (old aboard).sum() - left
+    invariant every from in 0..aboard.size { leaving[from] + aboard[from] == (old aboard)[from] }
+
+    origin = most_overdue(aboard, overdue)
+    aboard[origin] -= 1
+    overdue[origin] -= 1.0
+    leaving[origin] += 1
+  }
+
+  leaving
+}
+
+// Chooses among the origins that have someone aboard. In a tie, whoever boarded first gets off.
+fn most_overdue(aboard: [Size], overdue: [F64]) -> Size {
+  proved require aboard.sum() > 0 and overdue.size == aboard.size
+  claim never panics
+  claim result < aboard.size and aboard[result] > 0
+
+  var best = aboard.find_where(riders => riders > 0) else panic("someone is aboard")
+  for from in best + 1..aboard.size {
+    if aboard[from] > 0 and overdue[from] > overdue[best] { best = from }
+  }
+
+  best
+}

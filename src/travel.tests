@@ -1,0 +1,33 @@
+import ./samples { DoorCount, SampleStop }
+
+fn rounding_error(counts: Counts) -> F64 {
+  arrivals = estimate(counts).arrivals
+  samples.largest_error(counts, arrivals.map(origins => origins.map(riders => F64(riders))))
+}
+
+test "a table that's already whole is kept" {
+  table = estimate(Counts { boardings: [8, 3, 0, 0], exits: [0, 2, 3, 6] })
+  expect table.arrivals == [[], [2], [2, 1], [4, 2, 0]]
+}
+
+test "a lone exit goes to the origin with the largest share" {
+  table = estimate(Counts { boardings: [1, 3, 0, 0], exits: [0, 0, 1, 3] })
+  expect table.arrivals == [[], [0], [0, 1], [1, 2, 0]]
+}
+
+test "a rider from a quiet stop isn't always left until last" {
+  table = estimate(Counts { boardings: [4, 1, 0, 0, 0, 0, 0], exits: [0, 0, 1, 1, 1, 1, 1] })
+  expect table.arrivals[2..].map(origins => origins[1]) == [0, 0, 1, 0, 0]
+}
+
+test "an empty bus has no rides" {
+  expect estimate(Counts { boardings: [0, 0], exits: [0, 0] }).arrivals == [[], [0]]
+}
+
+test "whole passengers stay near the exact table" (first: DoorCount, stops: List<SampleStop>) {
+  expect rounding_error(samples.driven(first, stops)) < 2.0
+}
+
+test "rounding errors don't build up along a long trip" {
+  expect rounding_error(samples.uneven(each(0..10))) < 2.0
+}
