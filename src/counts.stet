@@ -44,3 +44,21 @@ pub fn Counts.loads(self) -> List<Int> {
 }
 
 expect Counts { boardings: [3, 0, 2, 0], exits: [0, 4, 0, 1] }.loads() == [3, -1, 1, 0]
+
+// Returns how many boardings and exits were added or removed to make `corrected`.
+pub fn Counts.changes_to(self, corrected: Counts) -> Int {
+  require corrected.stop_count() == @stop_count()
+
+  var changes = 0
+  for stop in 0..@stop_count() {
+    changes += (corrected.boardings[stop] - @boardings[stop]).abs()
+    changes += (corrected.exits[stop] - @exits[stop]).abs()
+  }
+
+  changes
+}
+
+expect Counts { boardings: [3, 1], exits: [1, 2] }.changes_to(Counts {
+  boardings: [3, 0],
+  exits: [0, 3],
+}) == 3

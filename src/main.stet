@@ -10,6 +10,7 @@ import server/saved_state
 import server/saved_state_disk
 import ./state { database }
 import ./talk
+import ./work
 
 data Options is cli.Cli {
   listen: net.Address,  // where clients connect
@@ -24,6 +25,7 @@ fn serve(address: net.Address) {
     port => Console.line("listening on {address.line_with_port(port)}"),
     connection => talk.handle_connection(edit connection),
     talk.send_goodbye,
+    background: work.analyze_trips,
   )
   if not has_listened { tasks.quit(1) }
 }

@@ -1,6 +1,8 @@
 // These tests run the real main on a simulated network, disk and clock.
 import tasks
-import server/scenarios { power_loss, set_disk_fault, start, write_bytes }
+import server/scenarios {
+  checkpoint, close, power_loss, send_sigterm, set_disk_fault, start, wait, write_bytes,
+}
 
 with scenarios
 
@@ -13,6 +15,27 @@ fn with_server(scenario: fn()) {
 fn send(connection: Str, request: Str) -> Text {
   write_bytes(connection, "{request}\n", 10s).bytes().utf8_lossy().trim_end()
 }
+
+fn receive(connection: Str, timeout: Duration) -> Text {
+  write_bytes(connection, "", timeout).bytes().utf8_lossy().trim_end()
+}
+
+// Sends a trip that keeps running until the disk is set to `:ok`. Computing takes no time in these
+// tests, so this fills the disk after the trip is saved, and before its result can be.
+fn send_stalled_trip(request: Str) {
+  set_disk_fault(:slow(1s))
+  (reply, _) = tasks.all(
+    () => send("stalled", request),
+    () => {
+      wait(500ms)
+      set_disk_fault(:full)
+    },
+  )
+  expect reply == "OK 0"
+}
+
+const short_trip = "TRIP t1 A:3:0 B:0:2"
+const short_result = "OK 4\naccepted t1 1\nstop 1 A 3 0 3\nstop 2 B 0 3 0\nride 1 2 3"
 
 // ## Sending trips
 
@@ -43,6 +66,83 @@ test "a trip that's malformed or can't be saved leaves its id free" {
     expect send("client", "TRIP t1 A:3:0 B:0:3") == "ERR down"
     set_disk_fault(:ok)
     expect send("client", "TRIP t1 A:4:0 B:0:4") == "OK 0"
+  })
+}
+
+// ## Results
+
+test "a result has the corrected counts, the loads and the rides" {
+  with_server(() => {
+    expect send("client", "TRIP t1 Depot:8:0 Mill:3:2 Market:0:3 Park:0:7") == "OK 0"
+    expect send("client", "RESULT t1") == """
+      OK 10
+      accepted t1 1
+      stop 1 Depot 9 0 9
+      stop 2 Mill 3 2 10
+      stop 3 Market 0 3 7
+      stop 4 Park 0 7 0
+      ride 1 2 2
+      ride 1 3 2
+      ride 1 4 5
+      ride 2 3 1
+      ride 2 4 2
+      """
+  })
+}
+
+test "a rejected trip's result says why, and an unknown trip has none" {
+  with_server(() => {
+    expect send("client", "TRIP t1 A:40:0 B:0:10") == "OK 0"
+    expect send("client", "RESULT t1") == "OK 1\nrejected t1 30 5"
+    expect send("client", "RESULT t2") == "ERR missing t2"
+  })
+}
+
+test "a trip finishes after its sender has left and the power has failed" {
+  with_server(() => {
+    send_stalled_trip(short_trip)
+    close("stalled")
+    power_loss()
+    set_disk_fault(:ok)
+    start([])
+    expect send("reader", "RESULT t1") == short_result
+  })
+}
+
+test "a wait ends after five minutes, and can be tried again" {
+  with_server(() => {
+    send_stalled_trip(short_trip)
+    expect send("reader", "RESULT t1") == ""
+    expect receive("reader", 280s) == ""
+    expect receive("reader", 20s) == "ERR running t1"
+
+    set_disk_fault(:ok)
+    wait(1m)
+    expect send("reader", "RESULT t1") == short_result
+  })
+}
+
+test "a shutdown tells a waiting client that its trip is still running" {
+  with_server(() => {
+    send_stalled_trip(short_trip)
+    expect send("reader", "RESULT t1") == ""
+    since = checkpoint()
+    send_sigterm()
+    expect receive("reader", 1s) == "ERR running t1"
+    expect since.exit_codes() == [0]
+  })
+}
+
+test "whatever fails, a confirmed trip finishes, and an unconfirmed one can be sent again" {
+  with_server(() => {
+    reply = simulate(() => {
+      sent = send("writer", short_trip)
+      wait(1s)  // The result is saved in this time.
+      sent
+    })
+
+    if reply != "OK 0" { expect send("again", short_trip) == "OK 0" }
+    expect send("reader", "RESULT t1") == short_result
   })
 }
 

@@ -3,14 +3,15 @@ import ./counts { Counts }
 import ./refusal { Refusal }
 import ./trips { StopName, Trip, TripId }
 
-pub type Request = | trip(id: TripId, trip: Trip)
+pub type Request = trip(id: TripId, trip: Trip) | result(id: TripId)
 
 pub fn parse(line: [u8]) -> Request {
   text = line.utf8_lossy()
   words = text.words().list()
   match words[..] {
     ["TRIP", id, ..] => :trip(parse_id(id), parse_trip(words[2..]))
-    ["TRIP"] => fail Refusal.bad(:id)
+    ["RESULT", id] => :result(parse_id(id))
+    ["TRIP"] | ["RESULT", ..] => fail Refusal.bad(:id)
     else => fail Refusal.unknown
   }
 }

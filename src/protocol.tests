@@ -23,4 +23,6 @@ test "a trip has from 2 to 250 stops" {
 expect parse("TRIP t1 A:99999999999999999999:0 B:0:1") fails :bad(:stop)
 expect parse("TRIP {"x".repeat(65)} A:1:0 B:0:1") fails :bad(:id)
 expect parse("TRIP") fails :bad(:id)
+expect parse("RESULT t1") == :result("t1")
+expect parse("RESULT t1 t2") fails :bad(:id)
 expect parse("") fails :unknown

@@ -2,9 +2,11 @@
 import ./trips { TripId }
 
 pub type Refusal =
-  | unknown         // There's no such command.
-  | bad(Argument)   // An argument is missing, malformed or out of range.
-  | exists(TripId)  // A different trip already has that id.
+  | unknown          // There's no such command.
+  | bad(Argument)    // An argument is missing, malformed or out of range.
+  | exists(TripId)   // A different trip already has that id.
+  | missing(TripId)  // No trip has that id.
+  | running(TripId)  // The trip hasn't finished, and the server can't wait any longer.
 
 pub type Argument = id | stop | stop_count
 
@@ -14,5 +16,7 @@ pub fn Refusal.reply(self) -> Text {
     :unknown => "ERR unknown\n"
     :bad(argument) => "ERR bad {argument.name}\n"
     :exists(id) => "ERR exists {id}\n"
+    :missing(id) => "ERR missing {id}\n"
+    :running(id) => "ERR running {id}\n"
   }
 }

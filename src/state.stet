@@ -1,20 +1,37 @@
 // The stored data, and the rules that every change to it has to follow.
 import server/saved_state
 import server/store
+import ./analysis { Analysis }
+import ./counts { Counts }
 import ./refusal { Refusal }
+import ./repair { TooMuchCorrection }
+import ./travel { TravelTable }
 import ./trips { Trip, TripId }
 
+// An analysis without its table, which is large, and which summaries don't need.
+pub type Outcome = accepted(corrected: Counts) | rejected(TooMuchCorrection)
+
 // Trips are never removed, so they're kept on disk and not in memory.
-pub type State { trips: store.Table<TripId, Trip, store.OnDisk> = store.Table() }
+pub type State {
+  trips: store.Table<TripId, Trip, store.OnDisk> = store.Table(),
+  outcomes: store.Table<TripId, Outcome, store.OnDisk> = store.Table(),    // for finished trips
+  tables: store.Table<TripId, TravelTable, store.OnDisk> = store.Table(),  // for accepted trips
+}
 
 pub State is store.Tables
 
 pub const database = saved_state.Database<State>.new()
 
 pub State is saved_state.Stored {
+  keeps_jobs = true
+
   fn rules(before: State, after: State, edit tx: saved_state.Tx) {
     trips_are_fixed = after.trips.all_old_rows(before.trips, _ => false)
     tx.guard_rule("a trip is never changed or removed", trips_are_fixed)
+
+    results_are_fixed = after.outcomes.all_old_rows(before.outcomes, _ => false)
+      and after.tables.all_old_rows(before.tables, _ => false)
+    tx.guard_rule("a result is never changed or removed", results_are_fixed)
   }
 }
 
@@ -27,4 +44,39 @@ pub fn State.add_trip(edit self, id: TripId, trip: Trip) -> Bool {
 
   @trips.insert(id, trip)
   true
+}
+
+pub fn State.trip(self, id: TripId) -> Trip { @trips.get(id) else panic("the trip was added") }
+
+pub fn State.finish(edit self, id: TripId, found: Analysis) {
+  match found {
+    :accepted(corrected, rides) => {
+      @outcomes.insert(id, :accepted(corrected))
+      @tables.insert(id, rides)
+    }
+    :rejected(reason) => @outcomes.insert(id, :rejected(reason))
+  }
+}
+
+pub fn State.has_finished(self, id: TripId) -> Bool { @outcomes.has(id) }
+
+// Returns those of the trips that haven't finished, or fails if one was never sent.
+pub fn State.still_running(self, ids: [TripId]) -> List<TripId> {
+  running = ids.filter(id => not @has_finished(id))
+  for id in running {
+    if not @trips.has(id) { fail Refusal.missing(id) }
+  }
+
+  running
+}
+
+fn State.outcome(self, id: TripId) -> Outcome {
+  @outcomes.get(id) else panic("the trip has finished")
+}
+
+pub fn State.analysis(self, id: TripId) -> Analysis {
+  match @outcome(id) {
+    :accepted(corrected) => :accepted(corrected, @tables.get(id) else panic("it has a table"))
+    :rejected(reason) => :rejected(reason)
+  }
 }

@@ -2,10 +2,13 @@
 import error
 import net
 import server/listener
-import server/rules
+import server/store
 import ./protocol
 import ./refusal { Refusal }
+import ./replies
 import ./state { database }
+import ./waiting
+import ./work
 
 const max_line_size = 1 << 20
 
@@ -21,11 +24,12 @@ pub fn handle_connection(edit connection: listener.Connection) {
   loop {
     connection.mark_idle()  // A shutdown doesn't wait for a connection that is between requests.
     line = connection.read_line(max_line_size)
-    reply = respond(line) catch e {
+    reply = respond(edit connection, line) catch e {
       match e {
         // The client may be speaking another protocol, so its later lines mustn't run as commands.
         Refusal(:unknown) => return connection.send(Refusal.unknown.reply())
         Refusal(reason) => reason.reply()
+        listener.EndReason(reason) => fail reason
         error.Error(failure) => {
           Log.line("can't use the store: {failure}")
           "ERR down\n"
@@ -37,11 +41,18 @@ pub fn handle_connection(edit connection: listener.Connection) {
   }
 }
 
-fn respond(line: [u8]) -> Text {
+fn respond(edit connection: listener.Connection, line: [u8]) -> Text {
   match protocol.parse(line) {
     :trip(id, trip) => {
-      _ = database.change(rules.no_caller(), (state, _) => state.add_trip(id, trip))
-      "OK 0\n"
+      work.submit("{connection.source()}", id, trip)
+      replies.ok([])
+    }
+    :result(id) => {
+      waiting.until_finished(edit connection, [id])
+      store.read_state(
+        database.state(),
+        state => replies.trip(id, state.trip(id), state.analysis(id)),
+      )
     }
   }
 }
