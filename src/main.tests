@@ -2,6 +2,7 @@
 import tasks
 import server/scenarios {
   checkpoint, close, power_loss, send_sigterm, set_disk_fault, start, wait, write_bytes,
+  write_bytes_until,
 }
 
 with scenarios
@@ -143,6 +144,68 @@ test "whatever fails, a confirmed trip finishes, and an unconfirmed one can be s
 
     if reply != "OK 0" { expect send("again", short_trip) == "OK 0" }
     expect send("reader", "RESULT t1") == short_result
+  })
+}
+
+// ## Summaries
+
+test "a summary ranks the stretches of just the trips that it names, and names the rejected ones" {
+  with_server(() => {
+    expect send("client", "TRIP t1 A:7:0 B:1:3 C:0:4") == "OK 0"
+    expect send("client", "TRIP t2 B:4:0 C:0:0 D:0:4") == "OK 0"
+    expect send("client", "TRIP broken A:40:0 B:0:10") == "OK 0"
+    expect send("client", "TRIP other A:99:0 B:0:99") == "OK 0"
+    expect send("client", "SUMMARY 2 t1 broken t2 t1 broken") == """
+      OK 4
+      trips 2 1
+      stretch B C 9 2 5
+      stretch A B 7 1 7
+      rejected broken 30 5
+      """
+    expect send("client", "SUMMARY 2 broken") == "OK 2\ntrips 0 1\nrejected broken 30 5"
+  })
+}
+
+test "summaries wait for their own running trips, and hold up nobody else" {
+  with_server(() => {
+    expect send("client", short_trip) == "OK 0"
+    expect send("client", "RESULT t1") == short_result
+    send_stalled_trip("TRIP slow A:5:0 B:0:5")
+
+    expect send("first", "SUMMARY 1 t1 slow") == ""
+    expect send("second", "RESULT t1\nSUMMARY 1 slow") == short_result
+    expect send("leaver", "SUMMARY 1 slow") == ""
+    close("leaver")
+    expect send("client", "SUMMARY 1 t1") == "OK 2\ntrips 1 0\nstretch A B 3 1 3"
+    expect send("client", "SUMMARY 1 slow typo") == "ERR missing typo"
+
+    set_disk_fault(:ok)
+    expect receive("first", 1m) == "OK 2\ntrips 2 0\nstretch A B 8 2 5"
+    expect receive("second", 1s) == "OK 2\ntrips 1 0\nstretch A B 5 1 5"
+  })
+}
+
+test "a trip that's rejected while a summary waits for it is named" {
+  with_server(() => {
+    send_stalled_trip("TRIP broken A:40:0 B:0:10")
+    expect send("client", "SUMMARY 1 broken") == ""
+    set_disk_fault(:ok)
+    expect receive("client", 1m) == "OK 2\ntrips 0 1\nrejected broken 30 5"
+  })
+}
+
+test "when clients send and summarize overlapping trips at once, each trip counts once" {
+  with_server(() => {
+    replies = simulate(only: [], () => tasks.map_index(3, i => {
+      requests = "{short_trip}\nTRIP own{i} A:{i}:0 B:0:{i}\nSUMMARY 1 t1 own{i}\n"
+      write_bytes_until("client-{i}", requests, 10s, reply => reply.contains("stretch"))
+        .bytes()
+        .utf8_lossy()
+    }))
+
+    for i, reply in replies {
+      expect reply == "OK 0\nOK 0\nOK 2\ntrips 2 0\nstretch A B {3 + i} 2 3\n"
+    }
   })
 }
 

@@ -1,9 +1,15 @@
 // Parses a line into a request. README.md lists the commands.
 import ./counts { Counts }
 import ./refusal { Refusal }
+import ./summary
 import ./trips { StopName, Trip, TripId }
 
-pub type Request = trip(id: TripId, trip: Trip) | result(id: TripId)
+const max_summary_trips = 10_000
+
+pub type Request =
+  | trip(id: TripId, trip: Trip)
+  | result(id: TripId)
+  | summary(top: Size, ids: List<TripId>)
 
 pub fn parse(line: [u8]) -> Request {
   text = line.utf8_lossy()
@@ -11,12 +17,26 @@ pub fn parse(line: [u8]) -> Request {
   match words[..] {
     ["TRIP", id, ..] => :trip(parse_id(id), parse_trip(words[2..]))
     ["RESULT", id] => :result(parse_id(id))
+    ["SUMMARY", top, ..] => :summary(parse_top(top), parse_members(words[2..]))
+    ["SUMMARY"] => fail Refusal.bad(:top)
     ["TRIP"] | ["RESULT", ..] => fail Refusal.bad(:id)
     else => fail Refusal.unknown
   }
 }
 
 fn parse_id(word: Str) -> TripId { TripId.of(word) else fail Refusal.bad(:id) }
+
+fn parse_top(word: Str) -> Size {
+  top = word.parse_digits(10) else fail Refusal.bad(:top)
+  if not (1 <= top <= summary.max_stretches) { fail Refusal.bad(:top) }
+  top
+}
+
+// A trip that's named twice is counted once.
+fn parse_members(words: [Str]) -> List<TripId> {
+  if not (1 <= words.size <= max_summary_trips) { fail Refusal.bad(:trip_count) }
+  Set.of(words.map(parse_id)).keys()
+}
 
 data Stop { name: StopName, boardings: Size, exits: Size }
 

@@ -20,6 +20,16 @@ test "a trip has from 2 to 250 stops" {
   }
 }
 
+test "a summary names from 1 to 10,000 trips, and has each once" {
+  expect parse("SUMMARY 3 b a b") == :summary(3, ["b", "a"])
+  expect parse("SUMMARY 10000{" a".repeat(10_000)}") == :summary(10_000, ["a"])
+  expect parse("SUMMARY 3{" a".repeat(each(0, 10_001))}") fails :bad(:trip_count)
+}
+
+test "a summary says how many stretches it wants" {
+  expect parse("SUMMARY {each("", "t1 t2", "0 t1", "-1 t1", "10001 t1")}") fails :bad(:top)
+}
+
 expect parse("TRIP t1 A:99999999999999999999:0 B:0:1") fails :bad(:stop)
 expect parse("TRIP {"x".repeat(65)} A:1:0 B:0:1") fails :bad(:id)
 expect parse("TRIP") fails :bad(:id)

@@ -2,13 +2,14 @@
 import ./trips { TripId }
 
 pub type Refusal =
-  | unknown          // There's no such command.
-  | bad(Argument)    // An argument is missing, malformed or out of range.
-  | exists(TripId)   // A different trip already has that id.
-  | missing(TripId)  // No trip has that id.
-  | running(TripId)  // The trip hasn't finished, and the server can't wait any longer.
+  | unknown             // There's no such command.
+  | bad(Argument)       // An argument is missing, malformed or out of range.
+  | exists(TripId)      // A different trip already has that id.
+  | missing(TripId)     // No trip has that id.
+  | running(TripId)     // The trip hasn't finished, and the server can't wait any longer.
+  | too_many_stretches  // The trips cover more stretches than one summary may have.
 
-pub type Argument = id | stop | stop_count
+pub type Argument = id | stop | stop_count | top | trip_count
 
 // Returns the line that the client is sent.
 pub fn Refusal.reply(self) -> Text {
@@ -18,5 +19,6 @@ pub fn Refusal.reply(self) -> Text {
     :exists(id) => "ERR exists {id}\n"
     :missing(id) => "ERR missing {id}\n"
     :running(id) => "ERR running {id}\n"
+    :too_many_stretches => "ERR too_many_stretches\n"
   }
 }

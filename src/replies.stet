@@ -2,6 +2,7 @@
 import ./analysis { Analysis }
 import ./counts { Counts }
 import ./repair { TooMuchCorrection }
+import ./summary { RankedStretch, Summary }
 import ./travel { TravelTable }
 import ./trips { StopName, Trip, TripId }
 
@@ -11,7 +12,7 @@ pub fn ok(lines: [Text]) -> Text {
   reply
 }
 
-pub fn trip(id: TripId, sent: Trip, found: Analysis) -> Text {
+pub fn for_trip(id: TripId, sent: Trip, found: Analysis) -> Text {
   match found {
     :accepted(corrected, rides) => {
       heading: List<Text> = ["accepted {id} {sent.counted.changes_to(corrected)}"]
@@ -19,6 +20,12 @@ pub fn trip(id: TripId, sent: Trip, found: Analysis) -> Text {
     }
     :rejected(reason) => ok([rejected_line(id, reason)])
   }
+}
+
+pub fn for_summary(totals: Summary, top: Size) -> Text {
+  heading: List<Text> = ["trips {totals.accepted} {totals.rejected.size}"]
+  rejected = totals.rejected.map(((id, reason)) => rejected_line(id, reason))
+  ok(heading + totals.busiest(top).map(stretch_line) + rejected)
 }
 
 fn stop_lines(names: [StopName], counts: Counts) -> List<Text> {
@@ -38,6 +45,11 @@ fn ride_lines(rides: TravelTable) -> List<Text> {
   }
 
   lines
+}
+
+fn stretch_line(ranked: RankedStretch) -> Text {
+  RankedStretch { stretch, traffic } = ranked
+  "stretch {stretch.from} {stretch.to} {traffic.riders} {traffic.passes} {traffic.peak}"
 }
 
 fn rejected_line(id: TripId, reason: TooMuchCorrection) -> Text {

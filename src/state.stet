@@ -5,6 +5,7 @@ import ./analysis { Analysis }
 import ./counts { Counts }
 import ./refusal { Refusal }
 import ./repair { TooMuchCorrection }
+import ./summary { Summary }
 import ./travel { TravelTable }
 import ./trips { Trip, TripId }
 
@@ -79,4 +80,21 @@ pub fn State.analysis(self, id: TripId) -> Analysis {
     :accepted(corrected) => :accepted(corrected, @tables.get(id) else panic("it has a table"))
     :rejected(reason) => :rejected(reason)
   }
+}
+
+pub fn State.summarize(self, ids: [TripId]) -> Summary {
+  // No trip drops out: there's a count or a name for each.
+  claim if succeeds { result.accepted + result.rejected.size == ids.size }
+
+  var totals = Summary()
+  for id in ids {
+    match @outcome(id) {
+      :accepted(corrected) => {
+        totals.add_accepted(@trip(id).stops, corrected) catch _ { fail Refusal.too_many_stretches }
+      }
+      :rejected(reason) => totals.add_rejected(id, reason)
+    }
+  }
+
+  totals
 }

@@ -17,7 +17,7 @@ pub const options: listener.Options = listener.Options {
   request_read_timeout: 1m,
   shutdown_timeout: 4s,
   files_per_connection: 0,
-  memory_per_connection: 2 * max_line_size,
+  memory_per_connection: 8 << 20,
 }
 
 pub fn handle_connection(edit connection: listener.Connection) {
@@ -51,8 +51,12 @@ fn respond(edit connection: listener.Connection, line: [u8]) -> Text {
       waiting.until_finished(edit connection, [id])
       store.read_state(
         database.state(),
-        state => replies.trip(id, state.trip(id), state.analysis(id)),
+        state => replies.for_trip(id, state.trip(id), state.analysis(id)),
       )
+    }
+    :summary(top, ids) => {
+      waiting.until_finished(edit connection, ids)
+      store.read_state(database.state(), state => replies.for_summary(state.summarize(ids), top))
     }
   }
 }
