@@ -13,3 +13,12 @@
 4. My counts are changed no more than they have to be, and my trip is rejected exactly when that's too much.
 5. A summary waits for every trip that I named, counts each accepted one once, and names each rejected one.
 6. A trip that the server has confirmed is never lost or replaced, and it finishes whatever happens to other trips or to my connection.
+
+## Other rules
+- Trips are kept for good, so revised counts need a new id.
+- A trip that's named twice in a summary counts once. Rejected trips are listed in the order that they were named.
+- Stops are matched across trips by their exact names, and a summary's trips needn't have the same stops.
+- A trip may visit a stop more than once, and a stretch counts each time it's driven.
+- Equally busy stretches are listed by their stops' names.
+- Senders' addresses take turns at having trips analyzed, so a trip can wait behind a backlog from its own address.
+- A connection is closed after five idle minutes, or if a request takes over a minute to arrive.

@@ -1,6 +1,81 @@
 # Who Rode How Far
 
-A TCP server that repairs bus door counts and estimates stop-to-stop travel.
+A TCP server that repairs bus door counts and estimates how many people rode between each pair of stops. Each trip is saved, and then finishes in the background. A summary waits for the trips that it names, and lists their busiest stretches.
 
     stet build
     tmp/main --listen 127.0.0.1:7000 --data data
+
+There's no sign-in, so listen on an address that only your analysts can reach.
+
+## An example
+Send these lines to the port:
+
+    TRIP am1 Depot:8:0 Mill:3:2 Market:0:3 Park:0:7
+    TRIP am2 Depot:5:0 Mill:6:1 Market:1:4 Park:0:7
+    TRIP am3 Depot:0:0 Mill:2:9 Market:0:6 Park:0:4
+    SUMMARY 2 am1 am2 am3
+    RESULT am1
+
+The replies are:
+
+    OK 0
+    OK 0
+    OK 0
+    OK 4
+    trips 2 1
+    stretch Mill Market 20 2 10
+    stretch Depot Mill 14 2 9
+    rejected am3 17 2
+    OK 10
+    accepted am1 1
+    stop 1 Depot 9 0 9
+    stop 2 Mill 3 2 10
+    stop 3 Market 0 3 7
+    stop 4 Park 0 7 0
+    ride 1 2 2
+    ride 1 3 2
+    ride 1 4 5
+    ride 2 3 1
+    ride 2 4 2
+
+One boarding was added to am1, at Depot. am3 was rejected, since it needed 17 corrections and was allowed 2.
+
+## The protocol
+A request is one line of words. The reply is `OK n` followed by n lines, or one `ERR` line. A connection's requests are answered in order, so use another connection for work that shouldn't wait.
+
+| Request | Lines of its reply |
+|-|-|
+| `TRIP id stop:boardings:exits …` | None. The trip is on disk, and it's safe to send the same one again |
+| `RESULT id` | `accepted id corrections`, then `stop number name boardings exits load` for each stop, and `ride from to riders` for each pair of stop numbers that has riders. Or just `rejected id needed allowed` |
+| `SUMMARY top id …` | `trips accepted rejected`, then `stretch from to riders passes peak` for each of the `top` busiest, and `rejected id needed allowed` for each rejected trip |
+
+`load` is how many are aboard as the bus leaves. `passes` is how many times a bus drove the stretch, and `peak` is the most that one carried on it.
+
+Ids and stop names are 1 to 64 printable ASCII characters, with no spaces. A trip has 2 to 250 stops, and its counts are from 0 to 999. A summary names 1 to 10,000 trips, and `top` is from 1 to 10,000.
+
+| Error | Meaning |
+|-|-|
+| `ERR bad what` | The `id`, `stop`, `stop_count`, `top` or `trip_count` is malformed or out of range |
+| `ERR exists id` | A different trip has that id |
+| `ERR missing id` | No such trip has been sent |
+| `ERR running id` | That trip is unfinished after a wait of five minutes, or as the server shuts down. Ask again |
+| `ERR too_many_stretches` | The trips cover more than 10,000 different stretches |
+| `ERR down` | The store is full or failing. A trip may or may not have been saved, so send it again |
+| `ERR unknown`, `ERR too_long`, `ERR busy` | The line isn't a command, it's over 1 MiB, or the server has no room for the connection. The connection is closed |
+
+## The method
+1. **Repair** (src/repair.stet). Exits at the first stop and boardings at the last are removed. Where more people get off than are aboard, boardings are added at earlier stops, and where people never get off, exits are added at later ones. Both are shared in proportion to the counts. A trip is rejected if that's more than 2 corrections and more than a tenth of its counted boardings plus exits.
+2. **Scale** (src/scaling.stet). A table in which every ride is equally likely is repeatedly scaled to fit the exits, the boardings and the number who stay on at each stop. Counts can't show who rode where, so this is an estimate, in which everyone aboard is equally likely to get off.
+3. **Round** (src/travel.stet). Whole passengers are let off stop by stop, following the scaled table.
+
+## What's proved
+These hold for any counts, whenever the analysis in src/analysis.stet returns:
+- Corrected loads are never negative, nobody gets off before boarding, and the bus ends empty.
+- The table holds whole passengers, and matches the corrected boardings and exits at every stop.
+- No smaller correction would make the counts possible, and a trip is rejected exactly when the smallest one is over the limit above.
+
+Two parts of a summary are proved. Its accepted and rejected trips add up to the number asked for. And given the stretches' totals, it lists them busiest first, and leaves none out in favor of a quieter one.
+
+That a saved trip or result is never changed or removed is checked on every write.
+
+The rest is only tested. That includes parsing, saving and printing; which stops get the corrections; that scaling converges, and rounding stays near it; adding up stretches, and naming the right rejected trips; waiting; and that confirmed trips finish after a crash, a power failure or a full disk.
