@@ -75,6 +75,8 @@ fn with_missed_boardings(counts: Counts) -> Counts {
     invariant is_raised(counts.boardings, boardings, 0, stop - 1)
     invariant aboard == counts.load_after(stop - 1) + shortfall(counts, stop)
     invariant aboard == boardings[..stop].sum() - counts.exits[..stop].sum()
+
+    // Boardings are only added, so a stop that has been mended stays that way.
     invariant every done in 0..stop { boardings[..done].sum() >= counts.exits[..done + 1].sum() }
 
     missed = max(exiting - aboard, 0)
@@ -118,7 +120,6 @@ fn add_missed(edit corrected: List<Size>, counted: [Size], start: Size, end: Siz
   claim corrected.sum() == (old corrected).sum() + missed
 
   for added in 0..missed {
-    invariant is_raised(old corrected, corrected, start, end)
     invariant corrected.sum() == (old corrected).sum() + added
 
     corrected[likeliest_miss(corrected, counted, start, end)] += 1

@@ -16,8 +16,6 @@ pub fn fit(counts: Counts) -> List<List<F64>> {
   // Every ride starts out equally likely.
   var arrivals = List.filled_by(counts.stop_count(), to => List.filled(to, 1.0))
   for _ in 0..max_rounds {
-    invariant is_triangle(arrivals, counts.boardings.size)
-
     scale_to_exits(edit arrivals, counts.exits)
     boarded = totals_by_origin(arrivals)
     if is_close(boarded, counts.boardings) { return arrivals }

@@ -42,8 +42,6 @@ fn to_whole_passengers(counts: Counts, fitted: [List<F64>]) -> TravelTable {
       rides_from(arrivals, from) + aboard[from] == counts.boardings[from]
     }
 
-    invariant every from in stop..counts.exits.size { rides_from(arrivals, from) == 0 }
-
     for from, riders in fitted[stop] { overdue[from] += riders }
     arrivals.push(let_off(edit aboard, edit overdue, exiting))
     aboard.push(counts.boardings[stop])
@@ -64,7 +62,6 @@ fn let_off(edit aboard: List<Size>, edit overdue: List<F64>, exiting: Size) -> L
 
   var leaving: List<Size> = List.filled(aboard.size, 0)
   for left in 0..exiting {
-    invariant aboard.size == old aboard.size and leaving.size == aboard.size
     invariant leaving.sum() == left and aboard.sum() == (old aboard).sum() - left
     invariant every from in 0..aboard.size { leaving[from] + aboard[from] == (old aboard)[from] }
 
