@@ -15,6 +15,7 @@
 6. A trip that the server has confirmed is never lost or replaced, and it finishes whatever happens to other trips or to my connection.
 
 ## Other rules
+- If scaling hasn't fitted after 100 rounds, the trip finishes with the table that it has, which is rounded to match the counts. No such trip is known.
 - Trips are kept for good, so revised counts need a new id.
 - A trip that's named twice in a summary counts once. Rejected trips are listed in the order that they were named.
 - Stops are matched across trips by their exact names, and a summary's trips needn't have the same stops.

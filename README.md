@@ -69,7 +69,8 @@ Ids and stop names are 1 to 64 printable ASCII characters, with no spaces. A tri
 3. **Round** (src/travel.stet). Whole passengers are let off stop by stop, following the scaled table.
 
 ## What's proved
-These hold for any counts, whenever the analysis in src/analysis.stet returns:
+These hold for the analysis (src/analysis.stet) of any trip that the protocol allows:
+- It ends, and never panics.
 - Corrected loads are never negative, nobody gets off before boarding, and the bus ends empty.
 - The table holds whole passengers, and matches the corrected boardings and exits at every stop.
 - No smaller correction would make the counts possible, and a trip is rejected exactly when the smallest one is over the limit above.

@@ -1,10 +1,16 @@
 // How many people got on and off at each stop of one trip.
 
+// The analysis is proved not to overflow for up to this many boardings plus exits, which is far
+// more than a trip may have.
+pub const max_total = 1_000_000_000
+
 // Both lists are in the order of the stops. At a stop, people get off before others get on.
 pub data Counts { boardings: List<Size>, exits: List<Size> }
   where boardings.size == exits.size and boardings.size >= 2
 
 pub fn Counts.stop_count(self) -> Size { @boardings.size }
+
+pub spec fn Counts.total(self) -> Int { @boardings.sum() + @exits.sum() }
 
 // How many people are on the bus as it leaves a stop.
 pub spec fn Counts.load_after(self, stop: Int) -> Int {
@@ -23,7 +29,7 @@ pub spec fn Counts.is_possible(self) -> Bool {
 }
 
 // Returns how many people are on the bus as it leaves each stop.
-pub fn Counts.loads(self) -> List<Int> {
+pub inline fn Counts.loads(self) -> List<Int> {
   claim result.size == @boardings.size
   claim every stop, load in result { load == @load_after(stop) }
 

@@ -13,7 +13,7 @@ pub spec fn distance_before(a: Counts, b: Counts, end: Int) -> Int {
 
 // How far below zero the counts take the bus at the stops before `end`.
 pub spec fn shortfall(counts: Counts, end: Int) -> Int {
-  claim result >= 0
+  claim 0 <= result <= counts.exits.sum()
 
   if end <= 0 or end > counts.boardings.size { return 0 }
   max(shortfall(counts, end - 1), -counts.staying_at(end - 1))

@@ -1,5 +1,5 @@
 // Parses a line into a request. README.md lists the commands.
-import ./counts { Counts }
+import ./counts { Counts, max_total }
 import ./refusal { Refusal }
 import ./summary
 import ./trips { StopName, Trip, TripId }
@@ -12,6 +12,9 @@ pub type Request =
   | summary(top: Size, ids: List<TripId>)
 
 pub fn parse(line: [u8]) -> Request {
+  // Any trip that gets past this is one that the analysis is proved to finish.
+  claim if succeeds and result is :trip(_, trip) { trip.counted.total() <= max_total }
+
   text = line.utf8_lossy()
   words = text.words().list()
   match words[..] {
@@ -41,8 +44,14 @@ fn parse_members(words: [Str]) -> List<TripId> {
 data Stop { name: StopName, boardings: Size, exits: Size }
 
 fn parse_trip(words: [Str]) -> Trip {
+  claim if succeeds { result.counted.total() <= max_total }
+
   if not (2 <= words.size <= trips.max_stops) { fail Refusal.bad(:stop_count) }
   stops = words.map(word => parse_stop(word) else fail Refusal.bad(:stop))
+  prove every stop in stops {
+    stop.boardings <= trips.max_door_count and stop.exits <= trips.max_door_count
+  }
+
   Trip {
     stops: stops.map(stop => stop.name),
     counted: Counts {

@@ -3,7 +3,7 @@
 // Counters miss people, so a correction adds the boardings and exits that must have been missed.
 // The only counts that it removes are those that nothing could explain: exits at the first stop,
 // and boardings at the last.
-import ./counts { Counts }
+import ./counts { Counts, max_total }
 import ./distances { distance, distance_before, least_correction, shortfall }
 
 const allowed_percent = 10
@@ -13,6 +13,8 @@ const always_allowed = 2  // Otherwise one missed person would reject a quiet tr
 pub data TooMuchCorrection { needed: Int, allowed: Int }
 
 pub fn correct(counted: Counts) -> Counts {
+  proved require counted.total() <= max_total
+  claim if succeeds { result.total() <= 2 * max_total }
   claim if succeeds {
     result.is_possible() and result.boardings.size == counted.boardings.size
   }
@@ -34,11 +36,14 @@ pub fn correct(counted: Counts) -> Counts {
 }
 
 fn correction_allowed(counted: Counts) -> Int {
+  proved require counted.total() <= max_total
+
   max((counted.boardings.sum() + counted.exits.sum()) * allowed_percent / 100, always_allowed)
 }
 
 // Returns how many boardings and exits have to be added or removed.
 fn correction_needed(counted: Counts) -> Int {
+  proved require counted.total() <= max_total
   claim result == least_correction(counted)
 
   var aboard = 0, unexplained_exits = 0
@@ -64,7 +69,7 @@ fn without_impossible_ends(take counts: Counts) -> Counts {
 
 // Wherever more people get off than are aboard, adds boardings at the stops before.
 fn with_missed_boardings(counts: Counts) -> Counts {
-  proved require counts.exits[0] == 0
+  proved require counts.exits[0] == 0 and counts.total() <= max_total
   claim result.exits == counts.exits
   claim every stop in 0..counts.exits.size { result.staying_at(stop) >= 0 }
   claim is_raised(counts.boardings, result.boardings, 0, counts.exits.size - 1)
@@ -89,7 +94,7 @@ fn with_missed_boardings(counts: Counts) -> Counts {
 
 // Wherever more people board than get off later, adds exits at the stops after.
 fn with_missed_exits(counts: Counts) -> Counts {
-  proved require counts.boardings.last() == some(0)
+  proved require counts.boardings.last() == some(0) and counts.boardings.sum() <= max_total
   proved require every stop in 0..counts.exits.size { counts.staying_at(stop) >= 0 }
   claim result.boardings == counts.boardings and result.is_possible()
   claim is_raised(counts.exits, result.exits, 1, counts.exits.size)
@@ -116,6 +121,7 @@ fn with_missed_exits(counts: Counts) -> Counts {
 fn add_missed(edit corrected: List<Size>, counted: [Size], start: Size, end: Size, missed: Size) {
   proved require start <= end <= corrected.size and corrected.size == counted.size
   proved require start < end or missed == 0
+  proved require corrected.sum() + missed <= max_total and counted.sum() <= max_total
   claim is_raised(old corrected, corrected, start, end)
   claim corrected.sum() == (old corrected).sum() + missed
 
@@ -130,12 +136,15 @@ fn add_missed(edit corrected: List<Size>, counted: [Size], start: Size, end: Siz
 // proportional however many more follow. The earliest stop wins a tie.
 fn likeliest_miss(corrected: [Size], counted: [Size], start: Size, end: Size) -> Size {
   proved require start < end <= corrected.size and corrected.size == counted.size
+  proved require corrected.sum() <= max_total and counted.sum() <= max_total
   claim start <= result < end
 
   var best = start
   for stop in start + 1..end {
     divisor = 2 * (corrected[stop] - counted[stop]) + 1
     best_divisor = 2 * (corrected[best] - counted[best]) + 1
+    prove counted[stop] <= max_total and best_divisor.abs() <= 2 * max_total + 1
+    prove counted[best] <= max_total and divisor.abs() <= 2 * max_total + 1
     if counted[stop] * best_divisor > counted[best] * divisor { best = stop }
   }
 

@@ -1,13 +1,14 @@
 // Fits a table of fractional riders to a trip's counts, by iterative proportional fitting.
-import ./counts { Counts }
+import ./counts { Counts, max_total }
 
 const tolerance = 0.000_1  // in riders
 
-const max_rounds = 100  // In exact arithmetic, the second round fits.
-
 // `result[to][from]` is how many rode from one stop to a later one.
-pub fn fit(counts: Counts) -> List<List<F64>> {
-  proved require counts.is_possible()
+//
+// In exact arithmetic, the second round fits. If no round does, this returns the last one's table,
+// since a retry would do no better, and rounding makes any table match the counts.
+pub fn fit(counts: Counts, max_rounds: Size = 100) -> List<List<F64>> {
+  proved require counts.is_possible() and counts.total() <= 2 * max_total
   claim is_triangle(result, counts.boardings.size)
 
   loads = counts.loads()
@@ -18,12 +19,12 @@ pub fn fit(counts: Counts) -> List<List<F64>> {
   for _ in 0..max_rounds {
     scale_to_exits(edit arrivals, counts.exits)
     boarded = totals_by_origin(arrivals)
-    if is_close(boarded, counts.boardings) { return arrivals }
+    if is_close(boarded, counts.boardings) { break }
     scale_to_boardings(edit arrivals, boarded, counts.boardings)
     scale_to_staying(edit arrivals, staying)
   }
 
-  panic("scaling fits any possible counts")
+  arrivals
 }
 
 // There's a list for each stop, with an entry for each stop before it.
@@ -32,6 +33,8 @@ pub spec fn is_triangle<T: Exact>(arrivals: [List<T>], stop_count: Int) -> Bool 
 }
 
 fn scale_to_exits(edit arrivals: List<List<F64>>, exits: [Size]) {
+  proved require exits.size == arrivals.size
+
   for to, edit origins in arrivals {
     factor = scale_factor(origins.sum(), exits[to])
     for edit riders in origins { riders *= factor }
@@ -39,6 +42,8 @@ fn scale_to_exits(edit arrivals: List<List<F64>>, exits: [Size]) {
 }
 
 fn scale_to_boardings(edit arrivals: List<List<F64>>, boarded: [F64], boardings: [Size]) {
+  proved require is_triangle(arrivals, boardings.size) and boarded.size == boardings.size
+
   factors = List.filled_by(boardings.size, from => scale_factor(boarded[from], boardings[from]))
   for edit origins in arrivals {
     for from, edit riders in origins { riders *= factors[from] }
@@ -49,6 +54,8 @@ fn scale_to_boardings(edit arrivals: List<List<F64>>, boarded: [F64], boardings:
 // numbers follow from the boardings and exits, so this doesn't change the table that scaling
 // converges to. But without it, a long trip can be hundreds of riders out after 10,000 rounds.
 fn scale_to_staying(edit arrivals: List<List<F64>>, staying: [Int]) {
+  proved require is_triangle(arrivals, staying.size)
+
   passing = rides_passing(arrivals)
 
   // For each origin, the product of the factors of the stops since, which is applied on arrival.
@@ -67,6 +74,9 @@ fn scale_to_staying(edit arrivals: List<List<F64>>, staying: [Int]) {
 
 // `result[stop][from]` is how many of those who boarded at `from` ride on beyond `stop`.
 fn rides_passing(arrivals: [List<F64>]) -> List<List<F64>> {
+  proved require is_triangle(arrivals, arrivals.size)
+  claim is_triangle(result, arrivals.size)
+
   var passing = List.filled_by(arrivals.size, stop => List.filled(stop, 0.0))
   for next in reverse 1..arrivals.size {
     for from in 0..next - 1 {

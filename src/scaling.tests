@@ -21,6 +21,17 @@ test "a long trip fits, however few stay on at each stop" {
   expect largest_error(counts, fit(counts)) < 0.001
 }
 
+test "scaling that runs out of rounds returns the table that it has" {
+  counts = Counts { boardings: [8, 3, 0, 0], exits: [0, 2, 3, 6] }
+  expect fit(counts, max_rounds: 0) == [[], [1.0], [1.0, 1.0], [1.0, 1.0, 1.0]]
+}
+
+// Otherwise scaling could become fifty times slower, and still pass the other tests.
+test "two rounds are enough for a long trip" {
+  counts = samples.uneven(each(20..30))
+  expect largest_error(counts, fit(counts, max_rounds: 2)) < 0.001
+}
+
 test "a long trip fits when its counts are of very different sizes" {
   counts = samples.uneven(each(0..20))
   expect largest_error(counts, fit(counts)) < 0.001

@@ -1,5 +1,5 @@
 // Estimates how many whole passengers rode between each pair of a trip's stops.
-import ./counts { Counts }
+import ./counts { Counts, max_total }
 import ./scaling { is_triangle }
 
 // `arrivals[to][from]` is how many rode from one stop to a later one. A stop's list only has
@@ -17,7 +17,7 @@ spec fn rides_from(arrivals: [List<Size>], from: Int) -> Int {
 }
 
 pub fn estimate(counts: Counts) -> TravelTable {
-  proved require counts.is_possible()
+  proved require counts.is_possible() and counts.total() <= 2 * max_total
   claim result.matches(counts)
 
   to_whole_passengers(counts, scaling.fit(counts))

@@ -31,3 +31,13 @@ test "whole passengers stay near the exact table" (first: DoorCount, stops: List
 test "rounding errors don't build up along a long trip" {
   expect rounding_error(samples.uneven(each(0..10))) < 2.0
 }
+
+test "a table that never fitted still gives whole passengers that match the counts" {
+  riders = each(0.0, -1.0, 1e300, F64.infinity(), F64.infinity() - F64.infinity())
+  unfitted = List.filled_by(4, to => List.filled(to, riders))
+  counts = Counts { boardings: [8, 3, 0, 0], exits: [0, 2, 3, 6] }
+  arrivals = to_whole_passengers(counts, unfitted).arrivals
+  expect arrivals.map(origins => origins.sum()) == [0, 2, 3, 6]
+  expect List.filled_by(4, from => arrivals.sum(origins => origins.get(from) else 0))
+    == [8, 3, 0, 0]
+}
