@@ -77,6 +77,6 @@ These hold for the analysis (src/analysis.stet) of any trip that the protocol al
 
 Two parts of a summary are proved. Its accepted and rejected trips add up to the number asked for. And given the stretches' totals, it lists them busiest first, and leaves none out in favor of a quieter one.
 
-That a saved trip or result is never changed or removed is checked on every write.
+For every change to the store, it's proved that no saved trip or result is changed or removed, that a saved result is the right one for the counts saved under its id, and that an accepted trip has a table. That rests on a check at each save, that the job analyzed that trip's counts.
 
 The rest is only tested. That includes parsing, saving and printing; which stops get the corrections; that scaling converges, and rounding stays near it; adding up stretches, and naming the right rejected trips; waiting; and that confirmed trips finish after a crash, a power failure or a full disk.

@@ -6,23 +6,46 @@ import ./travel { TravelTable }
 
 pub type Analysis = accepted(corrected: Counts, rides: TravelTable) | rejected(TooMuchCorrection)
 
-pub fn analyze(counted: Counts) -> Analysis {
+// The limit as README.md gives it. It doesn't use the repair's constants, so that it checks them.
+pub spec fn allowance(counted: Counts) -> Int { max(counted.total() / 10, 2) }
+
+pub spec fn is_right_to_accept(counted: Counts, corrected: Counts, rides: TravelTable) -> Bool {
+  least_correction(counted) <= allowance(counted)
+    and corrected.boardings.size == counted.boardings.size
+    and corrected.is_possible()
+    and distance(counted, corrected) == least_correction(counted)
+    and rides.matches(corrected)
+}
+
+pub spec fn is_right_to_reject(counted: Counts, reason: TooMuchCorrection) -> Bool {
+  reason.needed == least_correction(counted)
+    and reason.allowed == allowance(counted)
+    and reason.needed > reason.allowed
+}
+
+pub spec fn Analysis.is_right_for(self, counted: Counts) -> Bool {
+  match self {
+    :accepted(corrected, rides) => is_right_to_accept(counted, corrected, rides)
+    :rejected(reason) => is_right_to_reject(counted, reason)
+  }
+}
+
+// Some counts and their analysis. Only this module can make one, so the claim still holds when a
+// job hands it to the store.
+pub type Analyzed { pub readonly counted: Counts, pub readonly found: Analysis }
+  claim @found.is_right_for(@counted)
+
+pub fn analyze(counted: Counts) -> Analyzed {
   require counted.boardings.sum() + counted.exits.sum() <= max_total
+  claim result.counted == counted
 
   // **Every trip finishes.** A job that panicked would be retried, and waited for, forever.
   claim terminates
   claim never panics
 
-  spec least = least_correction(counted)
-  claim (result is :rejected(_))
-    == (least > 2 and 10 * least > counted.boardings.sum() + counted.exits.sum())
-  claim if result is :accepted(corrected, rides) {
-    corrected.boardings.size == counted.boardings.size
-      and corrected.is_possible()
-      and distance(counted, corrected) == least
-      and rides.matches(corrected)
+  corrected = repair.correct(counted) catch reason {
+    return Analyzed { counted, found: :rejected(reason) }
   }
 
-  corrected = repair.correct(counted) catch reason { return :rejected(reason) }
-  :accepted(corrected, travel.estimate(corrected))
+  Analyzed { counted, found: :accepted(corrected, travel.estimate(corrected)) }
 }

@@ -23,6 +23,9 @@ pub fn correct(counted: Counts) -> Counts {
   spec least = least_correction(counted)
   claim if succeeds { distance(counted, result) == least }
   claim fails == (least > 2 and 10 * least > counted.boardings.sum() + counted.exits.sum())
+  claim if fails TooMuchCorrection(reason) {
+    reason.needed == least and reason.allowed == max(counted.total() / 10, 2)
+  }
 
   needed = correction_needed(counted)
   allowed = correction_allowed(counted)

@@ -1,8 +1,8 @@
 // The stored data, and the rules that every change to it has to follow.
 import server/saved_state
 import server/store
-import ./analysis { Analysis }
-import ./counts { Counts }
+import ./analysis { Analysis, Analyzed, is_right_to_accept, is_right_to_reject }
+import ./counts { Counts, max_total }
 import ./refusal { Refusal }
 import ./repair { TooMuchCorrection }
 import ./summary { Summary }
@@ -28,16 +28,44 @@ pub State is saved_state.Stored {
 
   fn rules(before: State, after: State, edit tx: saved_state.Tx) {
     trips_are_fixed = after.trips.all_old_rows(before.trips, _ => false)
-    tx.guard_rule("a trip is never changed or removed", trips_are_fixed)
+    kept_trips = tx.keeps_rule("a trip is never changed or removed", trips_are_fixed)
+    proved require kept_trips
 
     results_are_fixed = after.outcomes.all_old_rows(before.outcomes, _ => false)
       and after.tables.all_old_rows(before.tables, _ => false)
-    tx.guard_rule("a result is never changed or removed", results_are_fixed)
+    kept_results = tx.keeps_rule("a result is never changed or removed", results_are_fixed)
+    proved require kept_results
+
+    if not tx.skips_proof {
+      proved require if before.is_valid() { after.is_valid() }
+    }
   }
 }
 
+// Each saved result is the right one for the counts that are saved under its id, and a trip has a
+// table just when it has been accepted.
+pub spec fn State.is_valid(self) -> Bool {
+  every id: TripId { @is_valid_at(id) }
+}
+
+spec fn State.is_valid_at(self, id: TripId) -> Bool {
+  match (@trips.row(id), @outcomes.row(id), @tables.row(id)) {
+    (none, none, none) => true
+    (some(trip), none, none) => trip.counted.total() <= max_total
+    (some(trip), some(:accepted(corrected)), some(rides)) => {
+      is_right_to_accept(trip.counted, corrected, rides)
+    }
+    (some(trip), some(:rejected(reason)), none) => is_right_to_reject(trip.counted, reason)
+    else => false
+  }
+}
+
+pub proof fn new_state_is_valid() { claim State {}.is_valid() }
+
 // Returns whether the trip is new. Sending the same one again is harmless, so a client can retry.
 pub fn State.add_trip(edit self, id: TripId, trip: Trip) -> Bool {
+  require trip.counted.boardings.sum() + trip.counted.exits.sum() <= max_total
+
   if @trips.get(id) is some(earlier) {
     if earlier != trip { fail Refusal.exists(id) }
     return false
@@ -49,8 +77,11 @@ pub fn State.add_trip(edit self, id: TripId, trip: Trip) -> Bool {
 
 pub fn State.trip(self, id: TripId) -> Trip { @trips.get(id) else panic("the trip was added") }
 
-pub fn State.finish(edit self, id: TripId, found: Analysis) {
-  match found {
+pub fn State.finish(edit self, id: TripId, analyzed: Analyzed) {
+  // A proof can't follow a job from its id to its answer, so this ties the two together.
+  if analyzed.counted != @trip(id).counted { panic("the job analyzed its own trip") }
+
+  match analyzed.found {
     :accepted(corrected, rides) => {
       @outcomes.insert(id, :accepted(corrected))
       @tables.insert(id, rides)

@@ -1,11 +1,16 @@
 // These tests break the store's rules on purpose, which the commands never do.
+import sim
+import tasks
+
+fn short_trip(boardings: Size, exits: Size) -> Trip {
+  Trip { stops: ["A", "B"], counted: Counts { boardings: [boardings, 0], exits: [0, exits] } }
+}
 
 // Returns whether the rules allow this edit, starting from a State with one finished trip.
 fn is_allowed(make_edit: fn(edit State)) -> Bool {
-  counted = Counts { boardings: [1, 0], exits: [0, 1] }
   var before = State {}
-  _ = before.add_trip("t1", Trip { stops: ["A", "B"], counted })
-  before.finish("t1", analysis.analyze(counted))
+  _ = before.add_trip("t1", short_trip(1, 1))
+  before.finish("t1", analysis.analyze(short_trip(1, 1).counted))
 
   var after = copy before, tx = saved_state.fake_tx("", Moment.epoch())
   make_edit(edit after)
@@ -18,4 +23,19 @@ test "no part of a finished trip can be removed" {
   expect not is_allowed(state => state.trips.remove("t1"))
   expect not is_allowed(state => state.outcomes.remove("t1"))
   expect not is_allowed(state => state.tables.remove("t1"))
+}
+
+test "no part of a finished trip can be replaced" {
+  expect not is_allowed(state => state.trips.put("t1", short_trip(2, 2)))
+  expect not is_allowed(state => state.outcomes.put("t1", :accepted(short_trip(2, 2).counted)))
+  expect not is_allowed(state => state.tables.put("t1", TravelTable { arrivals: [[], [2]] }))
+}
+
+test "a trip can't be given the analysis of other counts" {
+  sim.allow_panics(1)
+  expect tasks.isolated(() => {
+    var state = State {}
+    _ = state.add_trip("t1", short_trip(1, 1))
+    state.finish("t1", analysis.analyze(short_trip(2, 2).counted))
+  }) fails tasks.StopReport { .. }
 }

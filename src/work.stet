@@ -4,7 +4,8 @@ import error
 import server/jobs
 import server/rules
 import server/store
-import ./analysis { Analysis }
+import ./analysis { Analyzed }
+import ./counts { max_total }
 import ./state { database }
 import ./trips { Trip, TripId }
 
@@ -16,6 +17,8 @@ Analyses is jobs.Queue { name = "analyses" }
 // Returns once the trip and its job are on disk. Senders take turns, so that one's backlog doesn't
 // hold up the others' trips.
 pub fn submit(sender: Str, id: TripId, trip: Trip) {
+  proved require trip.counted.total() <= max_total
+
   database.change(rules.no_caller(), (state, tx) => {
     if state.add_trip(id, trip) { Analyses {}.add(edit tx, sender, id) }
   })
@@ -27,12 +30,12 @@ pub fn analyze_trips() {
     database,
     :exact,
     job => analyze_trip(job.value),
-    (state, _, id, found) => state.finish(id, found),
+    (state, _, id, analyzed) => state.finish(id, analyzed),
     jobs.Options { give_up: :not_ever, max_concurrent: 32 },
   )
 }
 
-fn analyze_trip(id: TripId) -> Analysis {
+fn analyze_trip(id: TripId) -> Analyzed {
   trip = store.read_state(database.state(), state => state.trip(id))
   cores.compute(() => analysis.analyze(trip.counted))
     else fail error.other("the analysis was canceled, or there was no core free for it")
