@@ -14,6 +14,9 @@ pub type Request =
 pub fn parse(line: [u8]) -> Request {
   // Any trip that gets past this is one that the analysis is proved to finish.
   claim if succeeds and result is :trip(_, trip) { trip.counted.total() <= max_total }
+  claim if succeeds and result is :summary(_, ids) {
+    every id in ids { ids.count_of(id) == 1 }
+  }
 
   text = line.utf8_lossy()
   words = text.words().list()
@@ -37,6 +40,11 @@ fn parse_top(word: Str) -> Size {
 
 // A trip that's named twice is counted once.
 fn parse_members(words: [Str]) -> List<TripId> {
+  claim if succeeds {
+    (every word in words { result.count(id => id == word) == 1 })
+      and every id in result { words.has(id) }
+  }
+
   if not (1 <= words.size <= max_summary_trips) { fail Refusal.bad(:trip_count) }
   Set.of(words.map(parse_id)).keys()
 }

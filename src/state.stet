@@ -5,7 +5,7 @@ import ./analysis { Analysis, Analyzed, is_right_to_accept, is_right_to_reject }
 import ./counts { Counts, max_total }
 import ./refusal { Refusal }
 import ./repair { TooMuchCorrection }
-import ./summary { Summary }
+import ./summary { Pass, Summary }
 import ./travel { TravelTable }
 import ./trips { Trip, TripId }
 
@@ -94,9 +94,14 @@ pub fn State.has_finished(self, id: TripId) -> Bool { @outcomes.has(id) }
 
 // Returns those of the trips that haven't finished, or fails if one was never sent.
 pub fn State.still_running(self, ids: [TripId]) -> List<TripId> {
-  running = ids.filter(id => not @has_finished(id))
-  for id in running {
+  claim fails == any id in ids { @outcomes.row(id) is none and @trips.row(id) is none }
+  claim if succeeds { result == ids.filter(id => @outcomes.row(id) is none) }
+
+  var running = List<TripId>()
+  for id in ids {
+    if @has_finished(id) { continue }
     if not @trips.has(id) { fail Refusal.missing(id) }
+    running.push(id)
   }
 
   running
@@ -116,9 +121,23 @@ pub fn State.analysis(self, id: TripId) -> Analysis {
 pub fn State.summarize(self, ids: [TripId]) -> Summary {
   // No trip drops out: there's a count or a name for each.
   claim if succeeds { result.accepted + result.rejected.size == ids.size }
+  claim if succeeds {
+    result.accepted == ids.count(id => @outcomes.row(id) is some(:accepted(_)))
+      and result.rejected == ids.flat_map(id => @rejection(id))
+      and result.passes == @passes(ids)
+  }
+
+  claim fails == (summary.stretch_count(@passes(ids)) > 10_000)
 
   var totals = Summary()
-  for id in ids {
+  for done, id in ids {
+    invariant totals.accepted == ids[..done].count(it => @outcomes.row(it) is some(:accepted(_)))
+    invariant totals.rejected == ids[..done].flat_map(it => @rejection(it))
+    invariant totals.passes == @passes(ids[..done])
+    invariant summary.stretch_count(totals.passes) <= 10_000
+
+    prove @passes(ids) == @passes(ids[..done + 1]) + @passes(ids[done + 1..])
+    proof summary.more_passes_lose_no_stretch(@passes(ids[..done + 1]), @passes(ids[done + 1..]))
     match @outcome(id) {
       :accepted(corrected) => {
         totals.add_accepted(@trip(id).stops, corrected) catch _ { fail Refusal.too_many_stretches }
@@ -128,4 +147,19 @@ pub fn State.summarize(self, ids: [TripId]) -> Summary {
   }
 
   totals
+}
+
+// The trip's id and reason if it was rejected, or else nothing.
+spec fn State.rejection(self, id: TripId) -> [(TripId, TooMuchCorrection)] {
+  if @outcomes.row(id) is some(:rejected(reason)) { [(id, reason)] } else { [] }
+}
+
+// Every pass that the accepted ones among these trips made, by their corrected counts.
+pub spec fn State.passes(self, ids: [TripId]) -> [Pass] { ids.flat_map(id => @passes_of(id)) }
+
+spec fn State.passes_of(self, id: TripId) -> [Pass] {
+  match (@trips.row(id), @outcomes.row(id)) {
+    (some(trip), some(:accepted(corrected))) => summary.passes_of(trip.stops, corrected)
+    else => []
+  }
 }

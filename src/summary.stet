@@ -107,6 +107,12 @@ pub spec fn stretch_count(passes: [Pass]) -> Int {
   stretch_count(earlier) + if earlier.any(pass => pass.stretch == last.stretch) { 0 } else { 1 }
 }
 
+pub proof fn more_passes_lose_no_stretch(passes: [Pass], more: [Pass]) {
+  claim stretch_count(passes + more) >= stretch_count(passes)
+
+  if more.size > 0 { more_passes_lose_no_stretch(passes, more[..more.size - 1]) }
+}
+
 // Whether some bus drove the stretch, and these are its figures.
 spec fn Traffic.is_total(self, stretch: Stretch, passes: [Pass]) -> Bool {
   loads = loads_on(stretch, passes)
