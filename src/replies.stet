@@ -1,19 +1,31 @@
 // Writes the replies to requests that succeed. README.md describes their lines.
-import ./analysis { Analysis }
 import ./counts { Counts }
 import ./repair { TooMuchCorrection }
-import ./summary { RankedStretch, Summary }
+import ./state { State }
+import ./summary { RankedStretch }
 import ./travel { TravelTable }
-import ./trips { StopName, Trip, TripId }
+import ./trips { StopName, TripId }
+import ./wording
 
 pub fn ok(lines: [Text]) -> Text {
+  claim result == wording.ok(lines.map(line => line.bytes))
+
   var reply = "OK {lines.size}\n"
   for line in lines { reply.add("{line}\n") }
   reply
 }
 
-pub fn for_trip(id: TripId, sent: Trip, found: Analysis) -> Text {
-  match found {
+// The trip has to have finished.
+pub fn for_trip(state: State, id: TripId) -> Text {
+  claim if state.is_valid() {
+    state.sent(id) is some(trip)
+      and state.saved_analysis(id) is some(saved)
+      and saved.is_right_for(trip.counted)
+      and result == wording.trip_reply(id, trip, saved)
+  }
+
+  sent = state.trip(id)
+  match state.analysis(id) {
     :accepted(corrected, rides) => {
       heading: List<Text> = ["accepted {id} {sent.counted.changes_to(corrected)}"]
       ok(heading + stop_lines(sent.stops, corrected) + ride_lines(rides))
@@ -22,13 +34,26 @@ pub fn for_trip(id: TripId, sent: Trip, found: Analysis) -> Text {
   }
 }
 
-pub fn for_summary(totals: Summary, top: Size) -> Text {
+// The trips have to have finished.
+pub fn for_summary(state: State, ids: [TripId], top: Size) -> Text {
+  claim fails == (summary.stretch_count(state.passes(ids)) > 10_000)
+  claim if succeeds and state.is_valid() {
+    any ranked: List<RankedStretch> {
+      summary.is_ranking(ranked, state.passes(ids), top)
+        and result == wording.summary_reply(state, ids, ranked)
+    }
+  }
+
+  totals = state.summarize(ids)
   heading: List<Text> = ["trips {totals.accepted} {totals.rejected.size}"]
   rejected = totals.rejected.map(((id, reason)) => rejected_line(id, reason))
+  proof if state.is_valid() { rejections_are_true(state, ids) }
   ok(heading + totals.busiest(top).map(stretch_line) + rejected)
 }
 
 fn stop_lines(names: [StopName], counts: Counts) -> List<Text> {
+  claim result.map(line => line.bytes) == wording.stop_lines(names, counts)
+
   loads = counts.loads()
   List.filled_by(names.size, stop => {
     "stop {stop + 1} {names[stop]} {counts.boardings[stop]} {counts.exits[stop]} {loads[stop]}"
@@ -36,9 +61,16 @@ fn stop_lines(names: [StopName], counts: Counts) -> List<Text> {
 }
 
 fn ride_lines(rides: TravelTable) -> List<Text> {
+  claim result.map(line => line.bytes) == wording.ride_lines(rides, rides.arrivals.size)
+
   var lines = List<Text>()
   for from in 0..rides.arrivals.size {
+    invariant lines.map(line => line.bytes) == wording.ride_lines(rides, from)
+
     for to in from + 1..rides.arrivals.size {
+      invariant lines.map(line => line.bytes)
+        == wording.ride_lines(rides, from) + wording.ride_lines_from(rides, from, to)
+
       riders = rides.arrivals[to][from]
       if riders > 0 { lines.push("ride {from + 1} {to + 1} {riders}") }
     }
@@ -54,4 +86,17 @@ fn stretch_line(ranked: RankedStretch) -> Text {
 
 fn rejected_line(id: TripId, reason: TooMuchCorrection) -> Text {
   "rejected {id} {reason.needed} {reason.allowed}"
+}
+
+// ## Proofs
+
+// The saved rejections are just those that the saved counts call for.
+proof fn rejections_are_true(state: State, ids: [TripId]) {
+  require state.is_valid(), every id in ids { state.is_finished(id) }
+  claim ids
+      .flat_map(id => state.rejection(id))
+      .map(((id, reason)) => "rejected {id} {reason.needed} {reason.allowed}".bytes)
+    == wording.rejections(state, ids)
+
+  if ids.size > 0 { rejections_are_true(state, ids[..ids.size - 1]) }
 }

@@ -65,6 +65,10 @@ pub proof fn new_state_is_valid() { claim State {}.is_valid() }
 // Returns whether the trip is new. Sending the same one again is harmless, so a client can retry.
 pub fn State.add_trip(edit self, id: TripId, trip: Trip) -> Bool {
   require trip.counted.boardings.sum() + trip.counted.exits.sum() <= max_total
+  claim fails == ((old self).sent(id) is some(earlier) and earlier != trip)
+  claim if succeeds {
+    @sent(id) == some(trip) and result == ((old self).sent(id) is none)
+  }
 
   if @trips.get(id) is some(earlier) {
     if earlier != trip { fail Refusal.exists(id) }
@@ -78,6 +82,8 @@ pub fn State.add_trip(edit self, id: TripId, trip: Trip) -> Bool {
 pub fn State.trip(self, id: TripId) -> Trip { @trips.get(id) else panic("the trip was added") }
 
 pub fn State.finish(edit self, id: TripId, analyzed: Analyzed) {
+  claim @saved_analysis(id) == some(analyzed.found)
+
   // A proof can't follow a job from its id to its answer, so this ties the two together.
   if analyzed.counted != @trip(id).counted { panic("the job analyzed its own trip") }
 
@@ -94,8 +100,8 @@ pub fn State.has_finished(self, id: TripId) -> Bool { @outcomes.has(id) }
 
 // Returns those of the trips that haven't finished, or fails if one was never sent.
 pub fn State.still_running(self, ids: [TripId]) -> List<TripId> {
-  claim fails == any id in ids { @outcomes.row(id) is none and @trips.row(id) is none }
-  claim if succeeds { result == ids.filter(id => @outcomes.row(id) is none) }
+  claim fails == any id in ids { not @is_finished(id) and @sent(id) is none }
+  claim if succeeds { result == ids.filter(id => not @is_finished(id)) }
 
   var running = List<TripId>()
   for id in ids {
@@ -112,6 +118,11 @@ fn State.outcome(self, id: TripId) -> Outcome {
 }
 
 pub fn State.analysis(self, id: TripId) -> Analysis {
+  claim @saved_analysis(id) == some(result)
+  claim if @is_valid() {
+    @sent(id) is some(trip) and result.is_right_for(trip.counted)
+  }
+
   match @outcome(id) {
     :accepted(corrected) => :accepted(corrected, @tables.get(id) else panic("it has a table"))
     :rejected(reason) => :rejected(reason)
@@ -125,6 +136,7 @@ pub fn State.summarize(self, ids: [TripId]) -> Summary {
     result.accepted == ids.count(id => @outcomes.row(id) is some(:accepted(_)))
       and result.rejected == ids.flat_map(id => @rejection(id))
       and result.passes == @passes(ids)
+      and every id in ids { @is_finished(id) }
   }
 
   claim fails == (summary.stretch_count(@passes(ids)) > 10_000)
@@ -149,8 +161,21 @@ pub fn State.summarize(self, ids: [TripId]) -> Summary {
   totals
 }
 
+// ## The saved rows, as claims read them
+
+pub spec fn State.sent(self, id: TripId) -> Trip? { @trips.row(id) }
+
+pub spec fn State.saved_analysis(self, id: TripId) -> Analysis? {
+  match try @outcomes.row(id) {
+    :accepted(corrected) => :accepted(corrected, try @tables.row(id))
+    :rejected(reason) => :rejected(reason)
+  }
+}
+
+pub spec fn State.is_finished(self, id: TripId) -> Bool { @outcomes.row(id) is not none }
+
 // The trip's id and reason if it was rejected, or else nothing.
-spec fn State.rejection(self, id: TripId) -> [(TripId, TooMuchCorrection)] {
+pub spec fn State.rejection(self, id: TripId) -> [(TripId, TooMuchCorrection)] {
   if @outcomes.row(id) is some(:rejected(reason)) { [(id, reason)] } else { [] }
 }
 

@@ -49,14 +49,11 @@ fn respond(edit connection: listener.Connection, line: [u8]) -> Text {
     }
     :result(id) => {
       waiting.until_finished(edit connection, [id])
-      store.read_state(
-        database.state(),
-        state => replies.for_trip(id, state.trip(id), state.analysis(id)),
-      )
+      store.read_state(database.state(), state => replies.for_trip(state, id))
     }
     :summary(top, ids) => {
       waiting.until_finished(edit connection, ids)
-      store.read_state(database.state(), state => replies.for_summary(state.summarize(ids), top))
+      store.read_state(database.state(), state => replies.for_summary(state, ids, top))
     }
   }
 }

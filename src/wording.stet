@@ -1,0 +1,71 @@
+// What each reply should say, as README.md describes it. Only proofs use this.
+//
+// Whether a trip is rejected, its corrections, `needed` and `allowed` are all worked out here from
+// the counts that were sent, and not read from its saved result.
+import ./analysis { Analysis, allowance }
+import ./counts { Counts }
+import ./distances { least_correction }
+import ./state { State }
+import ./summary { RankedStretch }
+import ./travel { TravelTable }
+import ./trips { StopName, Trip, TripId }
+
+pub spec fn ok(lines: [List<u8>]) -> [u8] {
+  "OK {lines.size}\n".bytes + lines.flat_map(line => line + ['\n'])
+}
+
+pub spec fn trip_reply(id: TripId, sent: Trip, found: Analysis) -> [u8] {
+  match found {
+    :accepted(corrected, rides) => {
+      heading = "accepted {id} {least_correction(sent.counted)}".bytes
+      ok([heading] + stop_lines(sent.stops, corrected) + ride_lines(rides, sent.stops.size))
+    }
+    :rejected(_) => ok(rejection(id, sent.counted))
+  }
+}
+
+pub spec fn summary_reply(state: State, ids: [TripId], ranked: [RankedStretch]) -> [u8] {
+  rejected = rejections(state, ids)
+  heading = "trips {ids.size - rejected.size} {rejected.size}".bytes
+  ok([heading] + ranked.map(stretch_line) + rejected)
+}
+
+pub spec fn stop_lines(names: [StopName], counts: Counts) -> [List<u8>] {
+  range_list(0, min(names.size, counts.boardings.size)).map(at => {
+    load = counts.load_after(at)
+    "stop {at + 1} {names[at]} {counts.boardings[at]} {counts.exits[at]} {load}".bytes
+  })
+}
+
+// The lines for the rides that began before the stop `end`.
+pub spec fn ride_lines(rides: TravelTable, end: Int) -> [List<u8>] {
+  range_list(0, end).flat_map(from => ride_lines_from(rides, from, rides.arrivals.size))
+}
+
+// The lines for the rides that began at `from`, and were over before the stop `end`.
+pub spec fn ride_lines_from(rides: TravelTable, from: Int, end: Int) -> [List<u8>] {
+  range_list(from + 1, end).flat_map(to => ride(rides, from, to))
+}
+
+// A line if anyone rode between the two stops, or else nothing.
+spec fn ride(rides: TravelTable, from: Int, to: Int) -> [List<u8>] {
+  origins = rides.arrivals.get(to) else return []
+  riders = origins.get(from) else 0
+  if riders > 0 { ["ride {from + 1} {to + 1} {riders}".bytes] } else { [] }
+}
+
+pub spec fn stretch_line(ranked: RankedStretch) -> [u8] {
+  RankedStretch { stretch, traffic } = ranked
+  "stretch {stretch.from} {stretch.to} {traffic.riders} {traffic.passes} {traffic.peak}".bytes
+}
+
+pub spec fn rejections(state: State, ids: [TripId]) -> [List<u8>] {
+  ids.flat_map(id => if state.sent(id) is some(trip) { rejection(id, trip.counted) } else { [] })
+}
+
+// A line if the counts need too much correction, or else nothing.
+spec fn rejection(id: TripId, counted: Counts) -> [List<u8>] {
+  needed = least_correction(counted)
+  allowed = allowance(counted)
+  if needed > allowed { ["rejected {id} {needed} {allowed}".bytes] } else { [] }
+}
