@@ -1,7 +1,9 @@
 // These tests run the real main on a simulated network, disk and clock.
+import net
+import streams
 import tasks
 import server/scenarios {
-  checkpoint, close, power_loss, send_sigterm, set_disk_fault, start, wait, write_bytes,
+  checkpoint, close, host, power_loss, send_sigterm, set_disk_fault, start, wait, write_bytes,
   write_bytes_until,
 }
 
@@ -206,6 +208,40 @@ test "when clients send and summarize overlapping trips at once, each trip count
     for i, reply in replies {
       expect reply == "OK 0\nOK 0\nOK 2\ntrips 2 0\nstretch A B {3 + i} 2 3\n"
     }
+  })
+}
+
+// ## Taking turns
+
+// Sends a request from a simulated machine with an address of its own, and returns the reply's
+// first line.
+fn send_from(machine: Str, request: Str) -> Text {
+  host(machine).run_function(() => {
+    connection = net.connect("10.0.0.1", 8090)
+    connection.add("{request}\n")
+    var lines = streams.LineReader.new(100)
+    expect connection.next_line(edit lines)
+    lines.line().utf8_lossy()
+  })
+}
+
+// Computing takes no time in these tests, so a slow disk stands in for slow work. It saves at most
+// 32 results a second, since that's how many jobs run at once.
+test "one address's backlog leaves another address's trip free to finish" {
+  scenarios.run(main, settings: ["--listen", "0.0.0.0:8090"], () => {
+    set_disk_fault(:slow(1s))
+    backlog = List.filled_by(400, i => "b{i}")
+    confirmations = tasks.map(backlog, id => send_from("busy", "TRIP {id} A:1:0 B:0:1"))
+    expect confirmations.all(reply => reply == "OK 0")
+
+    since = Clock.monotonic()
+    expect send_from("quiet", short_trip) == "OK 0"
+    expect send_from("quiet", "RESULT t1") == "OK 4"
+    expect Clock.monotonic() - since < 5s
+
+    // The backlog finishes too, and it did have a long way to go.
+    expect send_from("busy", "SUMMARY 1 {backlog.join(" ")}") == "OK 2"
+    expect Clock.monotonic() - since > 10s
   })
 }
 
