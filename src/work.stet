@@ -20,6 +20,7 @@ pub fn submit(sender: Str, id: TripId, trip: Trip) {
   proved require trip.counted.total() <= max_total
 
   database.change(rules.no_caller(), (state, tx) => {
+    // allow(slow-guard): it adds up one trip's counts, which is far less work than saving them.
     if state.add_trip(id, trip) { Analyses {}.add(edit tx, sender, id) }
   })
 }
