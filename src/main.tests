@@ -211,6 +211,100 @@ test "when clients send and summarize overlapping trips at once, each trip count
   })
 }
 
+// ## A plain model
+
+// There are few of each, so that requests often meet. A trip has two stops, so its result is plain.
+type Id = t1 | t2 | t3 | t4
+type Place = a | b
+type People = Int where 0 <= it <= 5
+type Top = Int where 1 <= it <= 4
+
+data ModelTrip { from: Place, to: Place, boardings: People, exits: People }
+
+fn ModelTrip.needed(self) -> Int { (@boardings - @exits).abs() }
+fn ModelTrip.load(self) -> Int { max(@boardings, @exits) }
+fn ModelTrip.is_rejected(self) -> Bool { @needed() > 2 }
+
+type Action =
+  | trip(Id, ModelTrip)
+  | result(Id)
+  | summary(Top, first: Id, others: List<Id>)
+  | power_cut
+
+type Actions = List<Action> where it.size <= 16
+
+fn model_reply(lines: List<Text>) -> Text { "OK {lines.size}\n{lines.join("\n")}" }
+
+fn model_result(id: Id, trip: ModelTrip) -> Text {
+  if trip.is_rejected() { return model_reply(["rejected {id.name} {trip.needed()} 2"]) }
+
+  load = trip.load()
+  var lines: List<Text> = [
+    "accepted {id.name} {trip.needed()}",
+    "stop 1 {trip.from.name} {load} 0 {load}",
+    "stop 2 {trip.to.name} 0 {load} 0",
+  ]
+  if load > 0 { lines.push("ride 1 2 {load}") }
+  model_reply(lines)
+}
+
+fn model_summary(sent: Map<Id, ModelTrip>, top: Top, ids: [Id]) -> Text {
+  var seen = Set<Id>(), accepted = List<ModelTrip>(), rejected = List<Text>()
+  for id in ids {
+    trip = sent.get(id) else return "ERR missing {id.name}"
+    if not seen.add(id) { continue }
+    if trip.is_rejected() {
+      rejected.push("rejected {id.name} {trip.needed()} 2")
+    } else {
+      accepted.push(trip)
+    }
+  }
+
+  var stretches = List<(Int, Text)>()
+  for from in Place.all {
+    for to in Place.all {
+      loads = accepted.filter(trip => trip.from == from and trip.to == to).map(trip => trip.load())
+      peak = loads.max() else continue
+      line = "stretch {from.name} {to.name} {loads.sum()} {loads.size} {peak}"
+      stretches.push((-loads.sum(), line))
+    }
+  }
+
+  heading: List<Text> = ["trips {accepted.size} {rejected.size}"]
+  model_reply(heading + stretches.sorted().first_items(top).map(((_, line)) => line) + rejected)
+}
+
+test "the server agrees with a plain model" (first_trips: [ModelTrip; 3], actions: Actions) {
+  opening = List.filled_by(3, i => Action.trip(Id.all[i], first_trips[i]))
+  with_server(() => {
+    var sent = Map<Id, ModelTrip>()
+    for step, action in opening + actions {
+      client = "client-{step}"
+      match action {
+        :trip(id, trip) => {
+          stops = "{trip.from.name}:{trip.boardings}:0 {trip.to.name}:0:{trip.exits}"
+          is_own_id = sent.get_or_insert(id, trip) == trip
+          expect send(client, "TRIP {id.name} {stops}")
+            == if is_own_id { "OK 0" } else { "ERR exists {id.name}" }
+        }
+        :result(id) => {
+          expect send(client, "RESULT {id.name}")
+            == (sent.get(id).map(trip => model_result(id, trip)) else "ERR missing {id.name}")
+        }
+        :summary(top, first, others) => {
+          ids = [first] + others
+          expect send(client, "SUMMARY {top} {ids.map(id => id.name).join(" ")}")
+            == model_summary(sent, top, ids)
+        }
+        :power_cut => {
+          power_loss()
+          start([])
+        }
+      }
+    }
+  })
+}
+
 // ## Taking turns
 
 // Sends a request from a simulated machine with an address of its own, and returns the reply's

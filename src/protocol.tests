@@ -1,3 +1,17 @@
+import ./samples { DoorCount }
+
+data SentStop { name: StopName, boardings: DoorCount, exits: DoorCount }
+type SentStops = List<SentStop> where 2 <= it.size <= 250
+
+test "any trip is read as it was written" (id: TripId, stops: SentStops) {
+  words = stops.map(stop => "{stop.name}:{stop.boardings}:{stop.exits}")
+  expect parse("TRIP {id} {words.join(" ")}") is :trip(read_id, trip)
+    and read_id == id
+    and trip.stops == stops.map(stop => stop.name)
+    and trip.counted.boardings == stops.map(stop => stop.boardings)
+    and trip.counted.exits == stops.map(stop => stop.exits)
+}
+
 test "a trip is read stop by stop, and a stop's name may contain colons" {
   counted = Counts { boardings: [999, 0], exits: [1, 7] }
   expect parse("TRIP t1  Depot:999:1 de:08:42:0:7")
