@@ -69,14 +69,26 @@ Ids and stop names are 1 to 64 printable ASCII characters, with no spaces. A tri
 3. **Round** (src/travel.stet). Whole passengers are let off stop by stop, following the scaled table.
 
 ## What's proved
-These hold for the analysis (src/analysis.stet) of any trip that the protocol allows:
-- It ends, and never panics.
+**The analysis** (src/analysis.stet), for any trip that the parser lets through:
+- It ends, and never panics. Its time and memory are only tested, on the largest trip.
 - Corrected loads are never negative, nobody gets off before boarding, and the bus ends empty.
-- The table holds whole passengers, and matches the corrected boardings and exits at every stop.
+- The table holds whole passengers, and matches the corrected boardings and exits at every stop, even if scaling didn't converge.
 - No smaller correction would make the counts possible, and a trip is rejected exactly when the smallest one is over the limit above.
 
-Two parts of a summary are proved. Its accepted and rejected trips add up to the number asked for. And given the stretches' totals, it lists them busiest first, and leaves none out in favor of a quieter one.
+Which stops get the corrections, that scaling converges, and that rounding stays near it are only tested.
 
-For every change to the store, it's proved that no saved trip or result is changed or removed, that a saved result is the right one for the counts saved under its id, and that an accepted trip has a table. That rests on a check at each save, that the job analyzed that trip's counts.
+**The store** (src/state.stet), for every change that a request or a job can make:
+- A saved trip or result is never changed or removed. That's also checked on every write.
+- A saved result is a right one, as above, for the counts that are saved under its id. A trip has a table exactly when it has been accepted.
 
-The rest is only tested. That includes parsing, saving and printing; which stops get the corrections; that scaling converges, and rounding stays near it; adding up stretches, and naming the right rejected trips; waiting; and that confirmed trips finish after a crash, a power failure or a full disk.
+The second rests on a check at each save, that the job analyzed that trip's counts. It's proved from an empty store onward, and rows that an earlier version saved aren't checked again. The proofs take the store library's word for reading and writing rows.
+
+**The replies** (src/replies.stet), byte for byte, whenever one is built from such a store:
+- `RESULT` prints the saved counts and table, and the true loads, corrections, `needed` and `allowed`.
+- `SUMMARY` counts each accepted trip that was named once. It names exactly the ones that need too much correction, with their true `needed` and `allowed`.
+- It lists the `top` busiest stretches that those accepted trips drove, or all of them if there are fewer. Each appears once, busiest first with ties by name, and its `riders`, `passes` and `peak` are those of the trips' corrected counts.
+- It's refused for too many stretches exactly when there are over 10,000.
+
+The trips that a request has to wait for are proved to be exactly its unfinished ones. That they have all finished is checked as its reply is built.
+
+**The rest is only tested:** reading a request's words, passing it to these functions and sending their reply; `ERR` lines; waiting; that one address's backlog doesn't hold up another's trip; and that each confirmed trip's job runs and is saved, even after a crash, a power failure or a full disk.
