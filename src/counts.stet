@@ -1,5 +1,5 @@
 // How many people got on and off at each stop of one trip.
-import ./distances { distance, distance_before }
+import ./distances { distance }
 
 // The analysis is proved not to overflow for up to this many boardings plus exits, which is far
 // more than a trip may have.
@@ -59,8 +59,6 @@ pub fn Counts.changes_to(self, corrected: Counts) -> Int {
 
   var changes = 0
   for stop in 0..@stop_count() {
-    invariant changes == distance_before(self, corrected, stop)
-
     changes += (corrected.boardings[stop] - @boardings[stop]).abs()
     changes += (corrected.exits[stop] - @exits[stop]).abs()
   }

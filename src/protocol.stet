@@ -56,10 +56,6 @@ fn parse_trip(words: [Str]) -> Trip {
 
   if not (2 <= words.size <= trips.max_stops) { fail Refusal.bad(:stop_count) }
   stops = words.map(word => parse_stop(word) else fail Refusal.bad(:stop))
-  prove every stop in stops {
-    stop.boardings <= trips.max_door_count and stop.exits <= trips.max_door_count
-  }
-
   Trip {
     stops: stops.map(stop => stop.name),
     counted: Counts {

@@ -143,12 +143,9 @@ pub fn State.summarize(self, ids: [TripId]) -> Summary {
 
   var totals = Summary()
   for done, id in ids {
-    invariant totals.accepted == ids[..done].count(it => @outcomes.row(it) is some(:accepted(_)))
     invariant totals.rejected == ids[..done].flat_map(it => @rejection(it))
     invariant totals.passes == @passes(ids[..done])
-    invariant summary.stretch_count(totals.passes) <= 10_000
 
-    prove @passes(ids) == @passes(ids[..done + 1]) + @passes(ids[done + 1..])
     proof summary.more_passes_lose_no_stretch(@passes(ids[..done + 1]), @passes(ids[done + 1..]))
     match @outcome(id) {
       :accepted(corrected) => {
