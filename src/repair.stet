@@ -112,7 +112,12 @@ fn with_missed_exits(counts: Counts) -> Counts {
     }
 
     missed = max(boarding - aboard, 0)
+    spec before = exits
     add_missed(edit exits, counts.exits, stop + 1, exits.size, missed)
+
+    // The earlier stops are untouched, so the later ones got all the missed exits.
+    prove exits[..stop + 1] == before[..stop + 1]
+    prove exits[stop + 1..].sum() == before[stop + 1..].sum() + missed
     aboard += missed - boarding + exits[stop]
   }
 
