@@ -41,3 +41,20 @@ test "a table that never fitted still gives whole passengers that match the coun
   expect List.filled_by(4, from => arrivals.sum(origins => origins.get(from) else 0))
     == [8, 3, 0, 0]
 }
+
+// With three aboard, each has a one in three chance of being the next off, so about 34 of these 101
+// riders go just one stop.
+test "short rides aren't lost on a quiet bus" {
+  arrivals = estimate(samples.full_bus(stop_count: 100, load: 3, staying: 2)).arrivals
+  one_stop_rides = arrivals[1..].sum(origins => origins[origins.size - 1])
+  expect 24 <= one_stop_rides <= 44
+}
+
+// Scaling has 2.996 people riding from the 15th stop to the 60th.
+test "a ride that scaling puts at three people isn't given five" {
+  boardings = same(14, 5) + [88, 5, 5] + same(25, 0) + [2, 83] + same(5, 0) + same(10, 2) + [33, 0]
+  exits = same(17, 0) + same(33, 1) + same(9, 0) + [10, 263]
+  expect estimate(Counts { boardings, exits }).arrivals[59][14] is 2 | 3
+}
+
+fn same(stops: Size, count: Size) -> List<Size> { List.filled(stops, count) }
