@@ -33,6 +33,19 @@ pub fn uneven(seed: Int) -> Counts {
   }))
 }
 
+// A trip whose riders each go between two stops that are picked at random.
+pub fn random_rides(seed: Int, stop_count: Size, riders: Size) -> Counts {
+  var rng = random.new(seed)
+  var boardings: List<Size> = List.filled(stop_count, 0), exits: List<Size> = copy boardings
+  for _ in 0..riders {
+    ends = rng.sample(List.filled_by(stop_count, stop => stop), 2).sorted()
+    boardings[ends[0]] += 1
+    exits[ends[1]] += 1
+  }
+
+  Counts { boardings, exits }
+}
+
 // The table that scaling converges to is known to be the one in which everyone aboard is equally
 // likely to get off. This works that one out directly.
 pub fn exact_table(counts: Counts) -> List<List<F64>> {

@@ -24,12 +24,32 @@ test "an empty bus has no rides" {
   expect estimate(Counts { boardings: [0, 0], exits: [0, 0] }).arrivals == [[], [0]]
 }
 
-test "whole passengers stay near the exact table" (first: DoorCount, stops: List<SampleStop>) {
-  expect rounding_error(samples.driven(first, stops)) < 2.0
+test "each exact entry is just rounded up or down" (first: DoorCount, stops: List<SampleStop>) {
+  expect rounding_error(samples.driven(first, stops)) < 1.0
 }
 
 test "rounding errors don't build up along a long trip" {
-  expect rounding_error(samples.uneven(each(0..10))) < 2.0
+  expect rounding_error(samples.uneven(each(0..10))) < 1.0
+}
+
+// Fair rounding takes 0.3 up three times in ten, so its errors add up as those of coin tosses do.
+// This allows five standard deviations, and two riders for the rarest rides.
+test "over many trips, rounding favors no pair of stops" {
+  riders = each(10, 40, 150)
+  var errors = Map<(Size, Size), F64>(), variances = Map<(Size, Size), F64>()
+  for seed in 0..1000 {
+    counts = samples.random_rides(seed, stop_count: 20, riders: riders)
+    arrivals = estimate(counts).arrivals
+    for to, origins in samples.exact_table(counts) {
+      for from, exact in origins {
+        fraction = exact - exact.floor()
+        errors.get_or_insert((from, to), 0.0) += F64(arrivals[to][from]) - exact
+        variances.get_or_insert((from, to), 0.0) += fraction * (1.0 - fraction)
+      }
+    }
+  }
+
+  for ride, error in errors { expect error.abs() <= 5.0 * variances[ride].sqrt() + 2.0 }
 }
 
 test "a table that never fitted still gives whole passengers that match the counts" {
