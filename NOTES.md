@@ -3,6 +3,8 @@
 ## Open questions about the spec
 - **How much correction is too much?** The spec gives no figure. Here a trip may be corrected by a tenth of its counted boardings plus exits, rounded down, and by 2 if that's more.
 - **What's a stretch, and what makes it busy?** Here it's the ride from one stop to the next, in one direction, ranked by its riders added up over the summary's trips.
+- **Should a table be fair when added to others, or the likeliest for its own trip?** The spec only asks for whole passengers. Here it's fair, so one quiet trip's table can list an unlikely ride. Taking the likeliest riders at each stop would lose most short rides.
+- **Should results that were saved before src/rounding.stet existed be worked out again?** Here they're kept, since a result never changes. Their `ride` lines have too few short rides, though their stops and summaries are right. Sending the counts under a new id gives a fair table.
 - **Should a summary wait for a trip that nobody has sent yet?** Here it's refused at once, with that trip's id, since a typing mistake would otherwise look like a slow trip.
 - **Who may call?** The spec names no accounts, so anyone who can reach the address may send and read any trip.
 

@@ -66,7 +66,8 @@ Ids and stop names are 1 to 64 printable ASCII characters, with no spaces. A tri
 ## The method
 1. **Repair** (src/repair.stet). Exits at the first stop and boardings at the last are removed. Where more people get off than are aboard, boardings are added at earlier stops, and where people never get off, exits are added at later ones. Both are shared in proportion to the counts. A trip is rejected if that's more than 2 corrections and more than a tenth of its counted boardings plus exits.
 2. **Scale** (src/scaling.stet). A table in which every ride is equally likely is repeatedly scaled to fit the exits, the boardings and the number who stay on at each stop. Counts can't show who rode where, so this is an estimate, in which everyone aboard is equally likely to get off.
-3. **Round** (src/travel.stet). Whole passengers are let off stop by stop, following the scaled table.
+3. **Round** (src/rounding.stet). Each entry goes up or down to a whole number, keeping every stop's totals. An entry of 0.3 goes up three times in ten, so that no length of ride is favored when many tables are added up. The draws come from the counts, so the same counts get the same table.
+4. **Let off** (src/travel.stet). Whole passengers are let off stop by stop, following the rounded table. That only changes a table that failed to fit, and it's the step that's proved to match the counts.
 
 ## What's proved
 **The analysis** (src/analysis.stet), for any trip that the parser lets through:
@@ -75,7 +76,7 @@ Ids and stop names are 1 to 64 printable ASCII characters, with no spaces. A tri
 - The table holds whole passengers, and matches the corrected boardings and exits at every stop, even if scaling didn't converge.
 - No smaller correction would make the counts possible, and a trip is rejected exactly when the smallest one is over the limit above.
 
-Which stops get the corrections, that scaling converges, and that rounding stays near it are only tested.
+Only those totals are proved, and not who rode where. It's only tested that scaling converges, that rounding moves each entry by less than one rider and favors no ride, and which stops get the corrections.
 
 **The store** (src/state.stet), for every change that a request or a job can make:
 - A saved trip or result is never changed or removed. That's also checked on every write.

@@ -1,5 +1,6 @@
 // Estimates how many whole passengers rode between each pair of a trip's stops.
 import ./counts { Counts, max_total }
+import ./rounding
 import ./scaling { is_triangle }
 
 // `arrivals[to][from]` is how many rode from one stop to a later one. A stop's list only has
@@ -20,11 +21,22 @@ pub fn estimate(counts: Counts) -> TravelTable {
   proved require counts.is_possible() and counts.total() <= 2 * max_total
   claim result.matches(counts)
 
-  to_whole_passengers(counts, scaling.fit(counts))
+  to_whole_passengers(counts, rounding.round(scaling.fit(counts), seed_for(counts)))
+}
+
+// The same counts always get the same table, while different ones are rounded independently.
+fn seed_for(counts: Counts) -> u64 {
+  var seed: u64 = 0
+  for stop, boarding in counts.boardings {
+    seed = (seed *% 1_000_003 +% u64(boarding)) *% 1_000_003 +% u64(counts.exits[stop])
+  }
+
+  seed
 }
 
 // Follows the bus along its route, and at each stop lets off the counted number from among those
-// aboard. The fitted table only chooses who, so no rounding error can spoil the totals.
+// aboard. The fitted table only chooses who, so no error in it can spoil the totals. A table that's
+// whole and matches the counts comes out as it went in.
 fn to_whole_passengers(counts: Counts, fitted: [List<F64>]) -> TravelTable {
   proved require counts.is_possible() and is_triangle(fitted, counts.boardings.size)
   claim result.matches(counts)

@@ -10,13 +10,18 @@ test "a table that's already whole is kept" {
   expect table.arrivals == [[], [2], [2, 1], [4, 2, 0]]
 }
 
-test "a lone exit goes to the origin with the largest share" {
-  table = estimate(Counts { boardings: [1, 3, 0, 0], exits: [0, 0, 1, 3] })
+fn without_rounding(counts: Counts) -> TravelTable {
+  to_whole_passengers(counts, scaling.fit(counts))
+}
+
+test "in a table that isn't whole, a lone exit goes to the origin with the largest share" {
+  table = without_rounding(Counts { boardings: [1, 3, 0, 0], exits: [0, 0, 1, 3] })
   expect table.arrivals == [[], [0], [0, 1], [1, 2, 0]]
 }
 
-test "a rider from a quiet stop isn't always left until last" {
-  table = estimate(Counts { boardings: [4, 1, 0, 0, 0, 0, 0], exits: [0, 0, 1, 1, 1, 1, 1] })
+test "in a table that isn't whole, a rider from a quiet stop isn't always left until last" {
+  table =
+    without_rounding(Counts { boardings: [4, 1, 0, 0, 0, 0, 0], exits: [0, 0, 1, 1, 1, 1, 1] })
   expect table.arrivals[2..].map(origins => origins[1]) == [0, 0, 1, 0, 0]
 }
 
@@ -26,6 +31,17 @@ test "an empty bus has no rides" {
 
 test "each exact entry is just rounded up or down" (first: DoorCount, stops: List<SampleStop>) {
   expect rounding_error(samples.driven(first, stops)) < 1.0
+}
+
+test "rounding keeps the totals, so letting riders off changes nothing" (
+  first: DoorCount,
+  stops: List<SampleStop>,
+  seed: u64,
+) {
+  counts = samples.driven(first, stops)
+  rounded = rounding.round(scaling.fit(counts), seed)
+  arrivals = to_whole_passengers(counts, rounded).arrivals
+  expect arrivals.map(origins => origins.map(riders => F64(riders))) == rounded
 }
 
 test "rounding errors don't build up along a long trip" {
@@ -56,7 +72,8 @@ test "a table that never fitted still gives whole passengers that match the coun
   riders = each(0.0, -1.0, 1e300, F64.infinity(), F64.infinity() - F64.infinity())
   unfitted = List.filled_by(4, to => List.filled(to, riders))
   counts = Counts { boardings: [8, 3, 0, 0], exits: [0, 2, 3, 6] }
-  arrivals = to_whole_passengers(counts, unfitted).arrivals
+  table = if each(false, true) { rounding.round(unfitted, seed: 0) } else { unfitted }
+  arrivals = to_whole_passengers(counts, table).arrivals
   expect arrivals.map(origins => origins.sum()) == [0, 2, 3, 6]
   expect List.filled_by(4, from => arrivals.sum(origins => origins.get(from) else 0))
     == [8, 3, 0, 0]
