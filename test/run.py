@@ -121,6 +121,18 @@ def test_longest_summary_request():
     assert summary == ["trips 10000 0", "stretch A B 20000 10000 2"]
 
 
+def test_batch_sent_before_reading():
+    """Sends 12 MB of requests, which is more than the sockets hold, before it reads any reply."""
+    rng = random.Random(2)
+    trips = {f"batch-{i}": miscounted_trip(rng, 60) for i in range(2_800)}
+    requests = (f"{trip_request(i, *counts)}\nRESULT {i}" for i, counts in trips.items())
+    client = Client()
+    client.send(*requests)
+    for counts in trips.values():
+        assert client.reply() == []
+        check_accepted(client.reply(), *counts)
+
+
 def test_oversized_requests_are_refused():
     client = Client()
     ids = [f"route-{i}" for i in range(41)]
@@ -136,6 +148,7 @@ def main():
     try:
         test_summary_agrees_with_results()
         test_longest_summary_request()
+        test_batch_sent_before_reading()
         test_oversized_requests_are_refused()
 
         send_largest_trips()
