@@ -43,6 +43,8 @@ One boarding was added to am1, at Depot. am3 was rejected, since it needed 17 co
 ## The protocol
 A request is one line of words. The reply is `OK n` followed by n lines, or one `ERR` line. A connection's requests are answered in order, so use another connection for work that shouldn't wait.
 
+You can send up to 16 MiB of requests before you read any reply, or less while the server's memory is short. For more, read as you send. A client that leaves the server waiting to send for a minute is disconnected.
+
 | Request | Lines of its reply |
 |-|-|
 | `TRIP id stop:boardings:exits …` | None. The trip is on disk, and it's safe to send the same one again |

@@ -12,6 +12,10 @@ import ./work
 
 const max_line_size = 1 << 20
 
+// How much a client may send before it reads any reply. It's room for a full summary's 10,000
+// trips, if they're of ordinary length. The listener allows less while memory is short.
+const max_batch_size = 16 << 20
+
 pub const options: listener.Options = listener.Options {
   idle_timeout: 5m,
   request_read_timeout: 1m,
@@ -27,7 +31,7 @@ pub fn handle_connection(edit connection: listener.Connection) {
     reply = respond(edit connection, line) catch e {
       match e {
         // The client may be speaking another protocol, so its later lines mustn't run as commands.
-        Refusal(:unknown) => return connection.send(Refusal.unknown.reply())
+        Refusal(:unknown) => return send(edit connection, Refusal.unknown.reply())
         Refusal(reason) => reason.reply()
         listener.EndReason(reason) => fail reason
         error.Error(failure) => {
@@ -37,8 +41,13 @@ pub fn handle_connection(edit connection: listener.Connection) {
       }
     }
 
-    connection.send(reply)
+    send(edit connection, reply)
   }
+}
+
+// A plain `send` would stop reading, and so deadlock with a client that's still writing its batch.
+fn send(edit connection: listener.Connection, reply: Str) {
+  connection.send_while_reading(reply, max_batch_size)
 }
 
 fn respond(edit connection: listener.Connection, line: [u8]) -> Text {

@@ -18,7 +18,6 @@ pub fn until_finished(edit connection: listener.Connection, ids: [TripId]) {
     while not store.read_state(database.state(), state => state.has_finished(id)) {
       if Clock.monotonic() >= deadline or listener.is_draining() { fail Refusal.running(id) }
 
-      connection.flush()  // The replies to earlier requests shouldn't wait for this one.
       news = database.watch(state => state.has_finished(id))
       _ = connection.wait_for(news.key, shutdown_check_interval, () => news.is_due())
     }
