@@ -62,6 +62,16 @@ test "when clients send different trips under one id at once, only one succeeds"
   })
 }
 
+test "a trip that's sent again isn't confirmed before its first copy is on disk" {
+  with_server(() => {
+    set_disk_fault(:slow(5s))
+    expect write_bytes("first", "{short_trip}\n", 200ms).bytes() == ""
+    expect write_bytes("again", "{short_trip}\n", 200ms).bytes() == ""
+    expect receive("first", 1m) == "OK 0"
+    expect receive("again", 1m) == "OK 0"
+  })
+}
+
 test "a trip that's malformed or can't be saved leaves its id free" {
   with_server(() => {
     expect send("client", "TRIP t1 A:3:0 B:0") == "ERR bad stop"
@@ -347,5 +357,15 @@ test "a line that isn't a command closes the connection, and the lines after it 
     expect reply.bytes() == "ERR unknown\n"
     expect reply.is_closed()
     expect send("client", "TRIP t1 A:4:0 B:0:4") == "OK 0"
+  })
+}
+
+// The sender may have been cut off partway through "B:0:30".
+test "a line that never ends isn't run" {
+  with_server(() => {
+    expect write_bytes("cut-off", "TRIP t1 A:30:0 B:0:3", 1s).bytes() == ""
+    close("cut-off")
+    wait(1s)
+    expect send("client", "RESULT t1") == "ERR missing t1"
   })
 }
