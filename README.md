@@ -41,7 +41,7 @@ The replies are:
 One boarding was added to am1, at Depot. am3 was rejected, since it needed 17 corrections and was allowed 2.
 
 ## The protocol
-A request is one line of words. The reply is `OK n` followed by n lines, or one `ERR` line. A connection's requests are answered in order, so use another connection for work that shouldn't wait.
+A request is one line of words, and isn't run or answered until its newline arrives. The reply is `OK n` followed by n lines, or one `ERR` line. A connection's requests are answered in order, so use another connection for work that shouldn't wait.
 
 You can send up to 16 MiB of requests before you read any reply, or less while the server's memory is short. For more, read as you send. A client that leaves the server waiting to send for a minute is disconnected.
 
@@ -62,7 +62,7 @@ Ids and stop names are 1 to 64 printable ASCII characters, with no spaces. A tri
 | `ERR missing id` | No such trip has been sent |
 | `ERR running id` | That trip is unfinished after a wait of five minutes, or as the server shuts down. Ask again |
 | `ERR too_many_stretches` | The trips cover more than 10,000 different stretches |
-| `ERR down` | The store is full or failing. A trip may or may not have been saved, so send it again |
+| `ERR down` | The store is full, failing or damaged, or a shutdown interrupted the request. A trip may or may not have been saved, so send it again |
 | `ERR unknown`, `ERR too_long`, `ERR busy` | The line isn't a command, it's over 1 MiB, or the server has no room for the connection. The connection is closed |
 
 ## The method
@@ -87,8 +87,8 @@ Only those totals are proved, and not who rode where. It's only tested that scal
 The second rests on a check at each save, that the job analyzed that trip's counts. It's proved from an empty store onward, and rows that an earlier version saved aren't checked again. The proofs take the store library's word for reading and writing rows.
 
 **The replies** (src/replies.stet), byte for byte, whenever one is built from such a store:
-- `RESULT` prints the saved counts and table, and the true loads, corrections, `needed` and `allowed`.
-- `SUMMARY` counts each accepted trip that was named once. It names exactly the ones that need too much correction, with their true `needed` and `allowed`.
+- `RESULT` prints the corrected counts and the table, and the true loads, corrections, `needed` and `allowed`.
+- `SUMMARY` counts each accepted trip in its list, from which the parser is proved to remove repeats. It names exactly the ones that need too much correction, with their true `needed` and `allowed`.
 - It lists the `top` busiest stretches that those accepted trips drove, or all of them if there are fewer. Each appears once, busiest first with ties by name, and its `riders`, `passes` and `peak` are those of the trips' corrected counts.
 - It's refused for too many stretches exactly when there are over 10,000.
 
