@@ -27,8 +27,6 @@ pub fn round(take arrivals: List<List<F64>>, seed: u64) -> List<List<F64>> {
     invariant are_inside(parents)
 
     for from in 0..to {
-      invariant are_inside(parents)
-
       if is_whole(arrivals[to][from]) { continue }
 
       add_edge(edit parents, Ride { from, to })

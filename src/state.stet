@@ -144,6 +144,8 @@ pub fn State.summarize(self, ids: [TripId]) -> Summary {
   var totals = Summary()
   for done, id in ids {
     invariant totals.rejected == ids[..done].flat_map(it => @rejection(it))
+
+    // This ties the summary's figures to the saved trips.
     invariant totals.passes == @passes(ids[..done])
 
     proof summary.more_passes_lose_no_stretch(@passes(ids[..done + 1]), @passes(ids[done + 1..]))
