@@ -1,6 +1,7 @@
 // Parses a line into a request. README.md lists the commands.
 import ./counts { Counts, max_total }
 import ./refusal { Refusal }
+import ./routes { Metres, Place, Route, RouteName }
 import ./summary
 import ./trips { StopName, Trip, TripId }
 
@@ -10,6 +11,7 @@ pub type Request =
   | trip(id: TripId, trip: Trip)
   | result(id: TripId)
   | summary(top: Size, ids: List<TripId>)
+  | route(name: RouteName, route: Route)
 
 pub fn parse(line: [u8]) -> Request {
   // Any trip that gets past this is one that the analysis is proved to finish.
@@ -24,8 +26,10 @@ pub fn parse(line: [u8]) -> Request {
     ["TRIP", id, ..] => :trip(parse_id(id), parse_trip(words[2..]))
     ["RESULT", id] => :result(parse_id(id))
     ["SUMMARY", top, ..] => :summary(parse_top(top), parse_members(words[2..]))
+    ["ROUTE", name, ..] => :route(parse_route_name(name), parse_route(words[2..]))
     ["SUMMARY"] => fail Refusal.bad(:top)
     ["TRIP"] | ["RESULT", ..] => fail Refusal.bad(:id)
+    ["ROUTE"] => fail Refusal.bad(:route)
     else => fail Refusal.unknown
   }
 }
@@ -79,4 +83,20 @@ fn parse_stop(word: Str) -> Stop? {
 fn parse_door_count(word: Str) -> Size? {
   count = try word.parse_digits(10)
   if count <= trips.max_door_count { count } else { none }
+}
+
+fn parse_route_name(word: Str) -> RouteName { RouteName.of(word) else fail Refusal.bad(:route) }
+
+fn parse_route(words: [Str]) -> Route {
+  if not (2 <= words.size <= trips.max_stops) { fail Refusal.bad(:stop_count) }
+  places = words.map(word => parse_place(word) else fail Refusal.bad(:stop))
+  if not routes.has_right_distances(places) { fail Refusal.bad(:stop) }
+  Route { places }
+}
+
+// Reads NAME:METRES from the right, as for a trip's stop.
+fn parse_place(word: Str) -> Place? {
+  (name, digits) = word.cut_last(':')
+  metres = try (try digits).parse_digits(10)
+  Place { name: try StopName.of(name), metres: try Metres.of(metres) }
 }

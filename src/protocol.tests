@@ -44,6 +44,35 @@ test "a summary says how many stretches it wants" {
   expect parse("SUMMARY {each("", "t1 t2", "0 t1", "-1 t1", "10001 t1")}") fails :bad(:top)
 }
 
+test "a route is read place by place, and a name may repeat or contain colons" {
+  places = [
+    Place { name: "Depot", metres: 0 },
+    Place { name: "de:08:1", metres: 1 },
+    Place { name: "Depot", metres: 1_000_000 },
+  ]
+  expect parse("ROUTE r1 Depot:0 de:08:1:1 Depot:1000000") == :route("r1", Route { places })
+}
+
+test "a route's malformed stop or wrong distance is refused" {
+  stops = each("A:5 B:9", "A:0 B:9 C:9", "A:0 B:9 C:8", "A:0 B:0", "A:0 B:1000001")
+  expect parse("ROUTE r2 {stops}") fails :bad(:stop)
+
+  stop = each("B", "9", ":9", "B:", "B:-9", "B:+9", "B:9.5", "É:9", "B:99999999999999999999")
+  expect parse("ROUTE r2 A:0 {stop}") fails :bad(:stop)
+}
+
+test "a route has from 2 to 250 stops" {
+  count = each(0, 1, 2, 250, 251)
+  line = "ROUTE r2{List.filled_by(count, at => " A:{at}").join("")}"
+  if count is 2 | 250 {
+    expect parse(line) is :route(_, route) and route.places.size == count
+  } else {
+    expect parse(line) fails :bad(:stop_count)
+  }
+}
+
+expect parse("ROUTE") fails :bad(:route)
+expect parse("ROUTE {"x".repeat(65)} A") fails :bad(:route)
 expect parse("TRIP t1 A:99999999999999999999:0 B:0:1") fails :bad(:stop)
 expect parse("TRIP {"x".repeat(65)} A:1:0 B:0:1") fails :bad(:id)
 expect parse("TRIP") fails :bad(:id)

@@ -5,6 +5,7 @@ import ./analysis { Analysis, Analyzed, is_right_to_accept, is_right_to_reject }
 import ./counts { Counts, max_total }
 import ./refusal { Refusal }
 import ./repair { TooMuchCorrection }
+import ./routes { Route, RouteName }
 import ./summary { Pass, Summary }
 import ./travel { TravelTable }
 import ./trips { Trip, TripId }
@@ -12,11 +13,12 @@ import ./trips { Trip, TripId }
 // An analysis without its table, which is large, and which summaries don't need.
 pub type Outcome = accepted(corrected: Counts) | rejected(TooMuchCorrection)
 
-// Trips are never removed, so they're kept on disk and not in memory.
+// Trips and routes are never removed, so they're kept on disk and not in memory.
 pub type State {
   trips: store.Table<TripId, Trip, store.OnDisk> = store.Table(),
   outcomes: store.Table<TripId, Outcome, store.OnDisk> = store.Table(),    // for finished trips
   tables: store.Table<TripId, TravelTable, store.OnDisk> = store.Table(),  // for accepted trips
+  routes: store.Table<RouteName, Route, store.OnDisk> = store.Table(),
 }
 
 pub State is store.Tables
@@ -35,6 +37,10 @@ pub State is saved_state.Stored {
       and after.tables.all_old_rows(before.tables, _ => false)
     kept_results = tx.keeps_rule("a result is never changed or removed", results_are_fixed)
     proved require kept_results
+
+    routes_are_fixed = after.routes.all_old_rows(before.routes, _ => false)
+    kept_routes = tx.keeps_rule("a route is never changed or removed", routes_are_fixed)
+    proved require kept_routes
 
     if not tx.skips_proof {
       proved require if before.is_valid() { after.is_valid() }
@@ -158,6 +164,19 @@ pub fn State.summarize(self, ids: [TripId]) -> Summary {
   }
 
   totals
+}
+
+// Sending the same route again is harmless, so a client can retry.
+pub fn State.add_route(edit self, name: RouteName, route: Route) {
+  claim fails == ((old self).routes.row(name) is some(earlier) and earlier != route)
+  claim if succeeds { @routes.row(name) == some(route) }
+
+  if @routes.get(name) is some(earlier) {
+    if earlier != route { fail Refusal.route_exists(name) }
+    return
+  }
+
+  @routes.insert(name, route)
 }
 
 // ## The saved rows, as claims read them

@@ -2,6 +2,7 @@
 import error
 import net
 import server/listener
+import server/rules
 import server/store
 import ./protocol
 import ./refusal { Refusal }
@@ -63,6 +64,10 @@ fn respond(edit connection: listener.Connection, line: [u8]) -> Text {
     :summary(top, ids) => {
       waiting.until_finished(edit connection, ids)
       store.read_state(database.state(), state => replies.for_summary(state, ids, top))
+    }
+    :route(name, route) => {
+      database.change(rules.no_caller(), (state, _) => state.add_route(name, route))
+      replies.ok([])
     }
   }
 }

@@ -9,7 +9,7 @@ pub const max_name_size = 64
 pub type TripId = Text where is_name(it)
 pub type StopName = Text where is_name(it)
 
-fn is_name(text: Str) -> Bool {
+pub fn is_name(text: Str) -> Bool {
   1 <= text.size <= max_name_size and text.bytes.all(c => c is '!'..='~')
 }
 
