@@ -17,3 +17,8 @@ pub fn has_right_distances(places: [Place]) -> Bool {
   places.first()?.metres == 0
     and every at in 1..places.size { places[at - 1].metres < places[at].metres }
 }
+
+// Returns how many metres it is between the places at these two indexes.
+pub fn Route.distance(self, from: Size, to: Size) -> Int {
+  @places[to].metres - @places[from].metres
+}
