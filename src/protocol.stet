@@ -1,22 +1,24 @@
 // Parses a line into a request. README.md lists the commands.
 import ./counts { Counts, max_total }
-import ./refusal { Refusal }
+import ./refusal { Argument, Refusal }
 import ./routes { Metres, Place, Route, RouteName }
 import ./summary
 import ./trips { StopName, Trip, TripId }
 
-const max_summary_trips = 10_000
+const max_named_trips = 10_000
+const max_top_pairs = 50_000
 
 pub type Request =
   | trip(id: TripId, trip: Trip)
   | result(id: TripId)
   | summary(top: Size, ids: List<TripId>)
   | route(name: RouteName, route: Route)
+  | travel(route_name: RouteName, top: Size, band: Size, ids: List<TripId>)
 
 pub fn parse(line: [u8]) -> Request {
   // Any trip that gets past this is one that the analysis is proved to finish.
   claim if succeeds and result is :trip(_, trip) { trip.counted.total() <= max_total }
-  claim if succeeds and result is :summary(_, ids) {
+  claim if succeeds and result is :summary(_, ids) | :travel(_, _, _, ids) {
     every id in ids { ids.count_of(id) == 1 }
   }
 
@@ -25,21 +27,29 @@ pub fn parse(line: [u8]) -> Request {
   match words[..] {
     ["TRIP", id, ..] => :trip(parse_id(id), parse_trip(words[2..]))
     ["RESULT", id] => :result(parse_id(id))
-    ["SUMMARY", top, ..] => :summary(parse_top(top), parse_members(words[2..]))
+    ["SUMMARY", top, ..] => {
+      :summary(parse_number(top, summary.max_stretches, :top), parse_members(words[2..]))
+    }
     ["ROUTE", name, ..] => :route(parse_route_name(name), parse_route(words[2..]))
+    ["TRAVEL", name, ..] => :travel(
+      parse_route_name(name),
+      parse_number(words.get(2) else "", max_top_pairs, :top),
+      parse_number(words.get(3) else "", routes.max_metres, :band),
+      parse_members(words[4..]),
+    )
     ["SUMMARY"] => fail Refusal.bad(:top)
     ["TRIP"] | ["RESULT", ..] => fail Refusal.bad(:id)
-    ["ROUTE"] => fail Refusal.bad(:route)
+    ["ROUTE"] | ["TRAVEL"] => fail Refusal.bad(:route)
     else => fail Refusal.unknown
   }
 }
 
 fn parse_id(word: Str) -> TripId { TripId.of(word) else fail Refusal.bad(:id) }
 
-fn parse_top(word: Str) -> Size {
-  top = word.parse_digits(10) else fail Refusal.bad(:top)
-  if not (1 <= top <= summary.max_stretches) { fail Refusal.bad(:top) }
-  top
+fn parse_number(word: Str, largest: Size, argument: Argument) -> Size {
+  number = word.parse_digits(10) else fail Refusal.bad(argument)
+  if not (1 <= number <= largest) { fail Refusal.bad(argument) }
+  number
 }
 
 // A trip that's named twice is counted once.
@@ -49,7 +59,7 @@ fn parse_members(words: [Str]) -> List<TripId> {
       and every id in result { words.has(id) }
   }
 
-  if not (1 <= words.size <= max_summary_trips) { fail Refusal.bad(:trip_count) }
+  if not (1 <= words.size <= max_named_trips) { fail Refusal.bad(:trip_count) }
   Set.of(words.map(parse_id)).keys()
 }
 

@@ -71,6 +71,20 @@ test "a route has from 2 to 250 stops" {
   }
 }
 
+test "a TRAVEL's numbers may be at their limits, and it has each trip once" {
+  expect parse("TRAVEL r1 1 1 b a b") == :travel("r1", 1, 1, ["b", "a"])
+  expect parse("TRAVEL r1 50000 1000000{" a".repeat(10_000)}")
+    == :travel("r1", 50_000, 1_000_000, ["a"])
+}
+
+test "a TRAVEL's first malformed or missing word is the one that's refused" {
+  expect parse("TRAVEL {each("", "É 0 0 É")}") fails :bad(:route)
+  expect parse("TRAVEL r1 {each("", "0 0 É", "50001 1 a", "a b")}") fails :bad(:top)
+  expect parse("TRAVEL r1 1 {each("", "0 É", "1000001 a", "a b")}") fails :bad(:band)
+  expect parse("TRAVEL r1 1 1{" É".repeat(each(0, 10_001))}") fails :bad(:trip_count)
+  expect parse("TRAVEL r1 1 1 a É") fails :bad(:id)
+}
+
 expect parse("ROUTE") fails :bad(:route)
 expect parse("ROUTE {"x".repeat(65)} A") fails :bad(:route)
 expect parse("TRIP t1 A:99999999999999999999:0 B:0:1") fails :bad(:stop)

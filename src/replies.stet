@@ -1,8 +1,10 @@
 // Writes the replies to requests that succeed. README.md describes their lines.
 import ./counts { Counts }
 import ./repair { TooMuchCorrection }
+import ./routes { Route }
 import ./state { State }
 import ./summary { RankedStretch }
+import ./tally { RankedPair, Tally }
 import ./travel { TravelTable }
 import ./trips { StopName, TripId }
 import ./wording
@@ -51,6 +53,18 @@ pub fn for_summary(state: State, ids: [TripId], top: Size) -> Text {
   ok(heading + totals.busiest(top).map(stretch_line) + rejected)
 }
 
+pub fn for_travel(totals: Tally, top: Size, band_width: Size) -> Text {
+  heading: List<Text> = [
+    "trips {totals.counted} {totals.rejected.size} {totals.off_route.size}",
+    "total {totals.riders} {totals.metres} {totals.mean()}",
+  ]
+  bands = totals.bands(band_width).map(band => "band {band.from} {band.to} {band.riders}")
+  pairs = totals.busiest(top).map(ranked => pair_line(totals.route, ranked))
+  rejected = totals.rejected.map(((id, reason)) => rejected_line(id, reason))
+  off_route = totals.off_route.map(id => "off_route {id}")
+  ok(heading + bands + pairs + rejected + off_route)
+}
+
 fn stop_lines(names: [StopName], counts: Counts) -> List<Text> {
   claim result.map(line => line.bytes) == wording.stop_lines(names, counts)
 
@@ -82,6 +96,12 @@ fn ride_lines(rides: TravelTable) -> List<Text> {
 fn stretch_line(ranked: RankedStretch) -> Text {
   RankedStretch { stretch, traffic } = ranked
   "stretch {stretch.from} {stretch.to} {traffic.riders} {traffic.passes} {traffic.peak}"
+}
+
+fn pair_line(route: Route, ranked: RankedPair) -> Text {
+  (from, to) = (ranked.pair.from, ranked.pair.to)
+  names = "{route.places[from].name} {route.places[to].name}"
+  "pair {from + 1} {to + 1} {names} {ranked.riders} {route.distance(from, to)}"
 }
 
 fn rejected_line(id: TripId, reason: TooMuchCorrection) -> Text {

@@ -3,10 +3,12 @@ import server/saved_state
 import server/store
 import ./analysis { Analysis, Analyzed, is_right_to_accept, is_right_to_reject }
 import ./counts { Counts, max_total }
+import ./fitting
 import ./refusal { Refusal }
 import ./repair { TooMuchCorrection }
 import ./routes { Route, RouteName }
 import ./summary { Pass, Summary }
+import ./tally { Standing }
 import ./travel { TravelTable }
 import ./trips { Trip, TripId }
 
@@ -177,6 +179,17 @@ pub fn State.add_route(edit self, name: RouteName, route: Route) {
   }
 
   @routes.insert(name, route)
+}
+
+pub fn State.route(self, name: RouteName) -> Route {
+  @routes.get(name) else fail Refusal.no_route(name)
+}
+
+// The trip has to have finished.
+pub fn State.standing(self, id: TripId, route: Route) -> Standing {
+  if @outcome(id) is :rejected(reason) { return :rejected(reason) }
+  fit = fitting.best_fit(route, @trip(id).stops) else return :off_route
+  :counted(fit, @tables.get(id) else panic("it has a table"))
 }
 
 // ## The saved rows, as claims read them

@@ -4,6 +4,7 @@ import net
 import server/listener
 import server/rules
 import server/store
+import ./measuring
 import ./protocol
 import ./refusal { Refusal }
 import ./replies
@@ -68,6 +69,11 @@ fn respond(edit connection: listener.Connection, line: [u8]) -> Text {
     :route(name, route) => {
       database.change(rules.no_caller(), (state, _) => state.add_route(name, route))
       replies.ok([])
+    }
+    :travel(route_name, top, band, ids) => {
+      route = store.read_state(database.state(), state => state.route(route_name))
+      waiting.until_finished(edit connection, ids)
+      replies.for_travel(measuring.measure(route, ids), top, band)
     }
   }
 }

@@ -1,0 +1,20 @@
+// Reads a TRAVEL's trips from the store, without holding up other clients.
+import error
+import tasks
+import server/store
+import ./routes { Route }
+import ./state { database }
+import ./tally { Tally }
+import ./trips { TripId }
+
+// The trips have to have finished. Their tables may have 300 million entries in all, so it reads
+// one trip at a time, and lets other tasks run in between. A finished trip never changes meanwhile.
+pub fn measure(route: Route, ids: [TripId]) -> Tally {
+  var totals = Tally(route)
+  for id in ids {
+    totals.add(id, store.read_state(database.state(), state => state.standing(id, route)))
+    if not tasks.yield_now() { fail error.other("the request was canceled") }
+  }
+
+  totals
+}
