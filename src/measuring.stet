@@ -13,7 +13,9 @@ pub fn measure(route: Route, ids: [TripId]) -> Tally {
   var totals = Tally(route)
   for id in ids {
     totals.add(id, store.read_state(database.state(), state => state.standing(id, route)))
-    if not tasks.yield_now() { fail error.other("the request was canceled") }
+
+    // With `yield_now`, 200 of these at once kept a new client waiting until they were done.
+    if tasks.sleep(0s) is not :woke { fail error.other("the request was canceled") }
   }
 
   totals

@@ -24,6 +24,9 @@ pub const options: listener.Options = listener.Options {
   shutdown_timeout: 4s,
   files_per_connection: 0,
   memory_per_connection: 8 << 20,
+
+  // In that queue, a new client could wait for the whole of someone else's large TRAVEL.
+  queues_new_callers: false,
 }
 
 pub fn handle_connection(edit connection: listener.Connection) {

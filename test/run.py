@@ -42,6 +42,15 @@ def trip_request(trip_id, boardings, exits):
     return f"TRIP {trip_id} {' '.join(stops)}"
 
 
+def send_trips(requests):
+    """Sends them on several connections, so that many are saved at once."""
+    clients = [Client() for _ in range(50)]
+    for i, client in enumerate(clients):
+        client.send(*requests[i::50])
+    for i, client in enumerate(clients):
+        assert all(client.reply() == [] for _ in requests[i::50])
+
+
 def check_accepted(lines, counted_boardings, counted_exits):
     """Checks the spec's rules on a result as it arrives, and returns the loads."""
     rows = [line.split() for line in lines]
@@ -111,12 +120,7 @@ def test_largest_trips_finish():
 
 def test_longest_summary_request():
     ids = [f"{i:064}" for i in range(10_000)]
-    clients = [Client() for _ in range(50)]
-    for i, client in enumerate(clients):
-        client.send(*(f"TRIP {trip_id} A:2:0 B:0:1" for trip_id in ids[i::50]))
-    for client in clients:
-        assert [client.reply() for _ in range(200)] == [[]] * 200
-
+    send_trips([f"TRIP {trip_id} A:2:0 B:0:1" for trip_id in ids])
     summary = Client().call(f"SUMMARY 10000 {' '.join(ids)}")
     assert summary == ["trips 10000 0", "stretch A B 20000 10000 2"]
 

@@ -1,0 +1,73 @@
+#!/usr/bin/env python3
+"""Runs TRAVEL on the built server, at sizes where it takes time."""
+import random
+import select
+import time
+
+from run import LARGEST, Client, miscounted_trip, send_trips, start_server, trip_request
+
+MONTH_IDS = [f"month-{i:058}" for i in range(10_000)]
+
+
+def send_even_route(name, stop_count):
+    """Its stops are named as in `trip_request`, and are 100 metres apart."""
+    places = (f"{stop:064}:{stop * 100}" for stop in range(stop_count))
+    assert Client().call(f"ROUTE {name} {' '.join(places)}") == []
+
+
+def test_longest_travel_request():
+    rng = random.Random(3)
+    trips = [miscounted_trip(rng, 40) for _ in range(100)]
+    send_trips([trip_request(trip_id, *trips[i % 100]) for i, trip_id in enumerate(MONTH_IDS)])
+    send_even_route("month", 40)
+    client = Client()
+    stretches = client.call(f"SUMMARY 39 {' '.join(MONTH_IDS)}")[1:]
+
+    started = time.monotonic()
+    rows = [line.split() for line in client.call(f"TRAVEL month 50000 500 {' '.join(MONTH_IDS)}")]
+    assert time.monotonic() - started < 5
+
+    riders, metres = int(rows[1][1]), int(rows[1][2])
+    assert rows[0] == ["trips", "10000", "0", "0"]
+    assert metres == sum(int(line.split()[3]) * 100 for line in stretches)
+    assert riders == sum(int(row[3]) for row in rows if row[0] == "band")
+    assert riders == sum(int(row[5]) for row in rows if row[0] == "pair")
+
+
+def check_nobody_is_held_up(ids, client_count):
+    """A new client from the same address is served before any of the large calls is answered."""
+    heavy = []
+    for _ in range(client_count):
+        heavy.append(Client())
+        heavy[-1].send(f"TRAVEL long 50000 1 {' '.join(ids)}")
+
+    client, trip_id = Client(), f"beside-{client_count}"
+    assert client.call(trip_request(trip_id, [1, 0], [0, 1])) == []
+    assert client.call(f"TRAVEL long 1 1 {trip_id}")[1] == "total 1 100 100"
+    assert select.select([client.socket for client in heavy], [], [], 0)[0] == []
+
+    for client in heavy:
+        assert client.reply()[0] == f"trips {len(ids)} 0 0"
+
+
+def test_large_travels_hold_up_nobody():
+    ids = [f"crowded-{i}" for i in range(300)]
+    send_trips([trip_request(trip_id, *LARGEST) for trip_id in ids])
+    send_even_route("long", 250)
+    assert Client().call(f"TRAVEL long 1 1 {' '.join(ids)}")[1].split()[1] == str(300 * 137 * 999)
+
+    check_nobody_is_held_up(ids + MONTH_IDS[:9_700], 4)
+    check_nobody_is_held_up(ids[:100], 100)
+
+
+def main():
+    server = start_server()
+    try:
+        test_longest_travel_request()
+        test_large_travels_hold_up_nobody()
+    finally:
+        server.kill()
+
+
+if __name__ == "__main__":
+    main()
