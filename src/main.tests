@@ -420,6 +420,11 @@ type Place = a | b
 type People = Int where 0 <= it <= 5
 type Top = Int where 1 <= it <= 4
 
+type Metres = Int where 1 <= it <= 3
+
+// Each place, and how far the next one is.
+type ModelRoute = List<(Place, Metres)> where 2 <= it.size <= 5
+
 data ModelTrip { from: Place, to: Place, boardings: People, exits: People }
 
 fn ModelTrip.needed(self) -> Int { (@boardings - @exits).abs() }
@@ -430,6 +435,8 @@ type Action =
   | trip(Id, ModelTrip)
   | result(Id)
   | summary(Top, first: Id, others: List<Id>)
+  | route(Id, ModelRoute)
+  | travel(route_name: Id, Top, band: Metres, first: Id, others: List<Id>)
   | power_cut
 
 type Actions = List<Action> where it.size <= 16
@@ -475,10 +482,76 @@ fn model_summary(sent: Map<Id, ModelTrip>, top: Top, ids: [Id]) -> Text {
   model_reply(heading + stretches.sorted().first_items(top).map(((_, line)) => line) + rejected)
 }
 
-test "the server agrees with a plain model" (first_trips: [ModelTrip; 3], actions: Actions) {
+fn model_length(route: ModelRoute, from: Int, to: Int) -> Int { route[from..to].sum(it => it.1) }
+
+fn model_places(route: ModelRoute) -> Text {
+  List.filled_by(route.size, at => "{route[at].0.name}:{model_length(route, 0, at)}").join(" ")
+}
+
+// Returns the length and the two places of the shortest fit, or the earliest of several.
+fn model_fit(route: ModelRoute, trip: ModelTrip) -> (Int, Int, Int)? {
+  var fits = List<(Int, Int, Int)>()
+  for from in 0..route.size {
+    for to in from + 1..route.size {
+      if route[from].0 != trip.from or route[to].0 != trip.to { continue }
+      fits.push((model_length(route, from, to), from, to))
+    }
+  }
+
+  fits.min()
+}
+
+fn model_travel(
+  sent: Map<Id, ModelTrip>,
+  route: ModelRoute,
+  top: Top,
+  band: Metres,
+  ids: [Id],
+) -> Text {
+  var seen = Set<Id>(), counted = 0, rejected = List<Text>(), off_route = List<Text>()
+  var rides = List<(Int, Int, Int)>()  // one for each rider
+  for id in ids {
+    trip = sent.get(id) else return "ERR missing {id.name}"
+    if not seen.add(id) { continue }
+    if trip.is_rejected() {
+      rejected.push("rejected {id.name} {trip.needed()} 2")
+    } else if model_fit(route, trip) is some(ride) {
+      counted += 1
+      rides.grow_by(trip.load(), ride)
+    } else {
+      off_route.push("off_route {id.name}")
+    }
+  }
+
+  metres = rides.sum(ride => ride.0)
+  mean = if rides.is_empty() { 0.0 } else { (F64(metres) / F64(rides.size)).round() }
+  var lines: List<Text> = [
+    "trips {counted} {rejected.size} {off_route.size}",
+    "total {rides.size} {metres} {mean}",
+  ]
+  for i in 0..=model_length(route, 0, route.size) {
+    riders = rides.count(ride => i * band <= ride.0 < (i + 1) * band)
+    if riders > 0 { lines.push("band {i * band} {(i + 1) * band} {riders}") }
+  }
+
+  pairs = Set.of(rides).map(((length, from, to)) => {
+    riders = rides.count(ride => ride.1 == from and ride.2 == to)
+    names = "{route[from].0.name} {route[to].0.name}"
+    (-riders, from, to, "pair {from + 1} {to + 1} {names} {riders} {length}")
+  })
+
+  model_reply(lines + pairs.sorted().first_items(top).map(it => it.3) + rejected + off_route)
+}
+
+test "the server agrees with a plain model" (
+  first_trips: [ModelTrip; 3],
+  first_routes: [ModelRoute; 3],
+  actions: Actions,
+) {
   opening = List.filled_by(3, i => Action.trip(Id.all[i], first_trips[i]))
+    + List.filled_by(3, i => Action.route(Id.all[i], first_routes[i]))
   with_server(() => {
-    var sent = Map<Id, ModelTrip>()
+    var sent = Map<Id, ModelTrip>(), routes = Map<Id, ModelRoute>()
     for step, action in opening + actions {
       client = "client-{step}"
       match action {
@@ -496,6 +569,17 @@ test "the server agrees with a plain model" (first_trips: [ModelTrip; 3], action
           ids = [first] + others
           expect send(client, "SUMMARY {top} {ids.map(id => id.name).join(" ")}")
             == model_summary(sent, top, ids)
+        }
+        :route(name, route) => {
+          is_own_name = model_places(routes.get_or_insert(name, route)) == model_places(route)
+          expect send(client, "ROUTE {name.name} {model_places(route)}")
+            == if is_own_name { "OK 0" } else { "ERR exists {name.name}" }
+        }
+        :travel(name, top, band, first, others) => {
+          ids = [first] + others
+          reply = routes.get(name).map(route => model_travel(sent, route, top, band, ids))
+          expect send(client, "TRAVEL {name.name} {top} {band} {ids.map(id => id.name).join(" ")}")
+            == (reply else "ERR no_route {name.name}")
         }
         :power_cut => {
           power_loss()

@@ -1,5 +1,7 @@
 #!/usr/bin/env python3
-"""Runs TRAVEL on the built server, at sizes where it takes time."""
+"""Runs TRAVEL on the built server, beside RESULT and at sizes where it takes time."""
+import collections
+import itertools
 import random
 import select
 import time
@@ -13,6 +15,32 @@ def send_even_route(name, stop_count):
     """Its stops are named as in `trip_request`, and are 100 metres apart."""
     places = (f"{stop:064}:{stop * 100}" for stop in range(stop_count))
     assert Client().call(f"ROUTE {name} {' '.join(places)}") == []
+
+
+def test_travel_agrees_with_results():
+    """The trips skip stops on a route that repeats them, and their fits are found by trying all."""
+    rng = random.Random(4)
+    names, metres = "ABCDBEACFB", list(itertools.accumulate([0] + rng.choices([50, 100], k=9)))
+    client = Client()
+    assert client.call(f"ROUTE loop {' '.join(f'{n}:{m}' for n, m in zip(names, metres))}") == []
+
+    ids, pairs = [f"loop-{i}" for i in range(200)], collections.Counter()
+    for trip_id in ids:
+        stops = [names[at] for at in sorted(rng.sample(range(10), rng.randint(2, 7)))]
+        counts = zip(stops, *miscounted_trip(rng, len(stops)))
+        client.call(f"TRIP {trip_id} {' '.join(f'{stop}:{on}:{off}' for stop, on, off in counts)}")
+        choices = itertools.combinations(range(10), len(stops))
+        fits = [fit for fit in choices if [names[at] for at in fit] == stops]
+        fit = min(fits, key=lambda fit: (metres[fit[-1]] - metres[fit[0]], fit))
+        for kind, *figures in map(str.split, client.call(f"RESULT {trip_id}")):
+            if kind == "ride":
+                origin, destination, riders = map(int, figures)
+                pairs[fit[origin - 1], fit[destination - 1]] += riders
+
+    assert client.call(f"TRAVEL loop 50000 1000 {' '.join(ids)}")[3:] == [
+        f"pair {a + 1} {b + 1} {names[a]} {names[b]} {pairs[a, b]} {metres[b] - metres[a]}"
+        for a, b in sorted(pairs, key=lambda pair: (-pairs[pair], pair))
+    ]
 
 
 def test_longest_travel_request():
@@ -63,6 +91,7 @@ def test_large_travels_hold_up_nobody():
 def main():
     server = start_server()
     try:
+        test_travel_agrees_with_results()
         test_longest_travel_request()
         test_large_travels_hold_up_nobody()
     finally:
