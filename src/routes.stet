@@ -22,3 +22,11 @@ pub fn has_right_distances(places: [Place]) -> Bool {
 pub fn Route.distance(self, from: Size, to: Size) -> Int {
   @places[to].metres - @places[from].metres
 }
+
+pub spec fn Route.metres_at(self, place: Int) -> Int { @places.get(place)?.metres else 0 }
+
+pub proof fn distances_increase(route: Route) {
+  claim every to in 0..route.places.size {
+    every from in 0..to { route.places[from].metres < route.places[to].metres }
+  }
+}
