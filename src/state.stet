@@ -187,9 +187,13 @@ pub fn State.route(self, name: RouteName) -> Route {
 
 // The trip has to have finished.
 pub fn State.standing(self, id: TripId, route: Route) -> Standing {
-  if @outcome(id) is :rejected(reason) { return :rejected(reason) }
-  fit = fitting.best_fit(route, @trip(id).stops) else return :off_route
-  :counted(fit, @tables.get(id) else panic("it has a table"))
+  match @outcome(id) {
+    :accepted(corrected) => {
+      fit = fitting.best_fit(route, @trip(id).stops) else return :off_route
+      :counted(fit, corrected, @tables.get(id) else panic("it has a table"))
+    }
+    :rejected(reason) => :rejected(reason)
+  }
 }
 
 // ## The saved rows, as claims read them

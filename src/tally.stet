@@ -1,4 +1,6 @@
 // Adds up finished trips along a route, to say how far people rode.
+import ./counts { Counts }
+import ./passenger_metres
 import ./repair { TooMuchCorrection }
 import ./routes { Route }
 import ./travel { TravelTable }
@@ -6,7 +8,7 @@ import ./trips { TripId }
 
 // What a finished trip comes to on a route. `fit` has the index of each stop's place.
 pub type Standing =
-  | counted(fit: List<Size>, rides: TravelTable)
+  | counted(fit: List<Size>, corrected: Counts, rides: TravelTable)
   | rejected(TooMuchCorrection)
   | off_route
 
@@ -26,30 +28,76 @@ pub type Tally {
   pub readonly riders: Int = 0,
   pub readonly metres: Int = 0,
   pairs: Map<Pair, Int> = Map(),  // the riders of each pair that has any
+  pub readonly members: ProofOnly<List<Member>> = proof_only([]),  // the trips that were added
 }
+  // Each trip is counted once, or named once.
+  claim @counted == @members.count(member => member.standing is :counted(_, _, _))
+  claim @rejected == @members.flat_map(rejection_of)
+  claim @off_route == @members.filter(member => member.standing is :off_route).map(it => it.id)
+  claim @counted + @rejected.size + @off_route.size == @members.size
+
+  // The totals come from the tables, and these check them against the corrected counts.
+  claim if are_sound(@members) { @riders == boardings_of(@members) }
+  claim if are_sound(@members) { @metres == load_metres_of(@members, @route) }
+  claim @pairs.values().sum() == @riders
 
 pub fn Tally.new(take route: Route) -> Tally { Tally { route } }
 
 pub fn Tally.add(edit self, id: TripId, standing: Standing) {
+  claim @members == old @members + [Member { id, standing }] and @route == old @route
+
   match standing {
-    :counted(fit, rides) => {
-      @add_rides(fit, rides)
+    :counted(fit, corrected, rides) => {
+      (riders, metres) = add_rides(edit @pairs, @route, fit, rides)
+      proof if standing.is_sound() {
+        passenger_metres.rides_agree_with_loads(corrected, rides, marks(@route, fit))
+        rides_agree_with_exits(rides.arrivals, corrected.exits)
+      }
+
+      @riders += riders
+      @metres += metres
       @counted += 1
     }
     :rejected(reason) => @rejected.push((id, reason))
     :off_route => @off_route.push(id)
   }
+
+  @members = proof_only(@members + [Member { id, standing }])
 }
 
-fn Tally.add_rides(edit self, fit: [Size], rides: TravelTable) {
+// Returns how many rode on the trip, and their metres.
+fn add_rides(
+  edit pairs: Map<Pair, Int>,
+  route: Route,
+  fit: [Size],
+  rides: TravelTable,
+) -> (Int, Int) {
+  claim result.0 == rides.arrivals.sum(origins => origins.sum())
+  claim result.1 == passenger_metres.by_rides(rides.arrivals, marks(route, fit))
+  claim pairs.values().sum() == (old pairs).values().sum() + result.0
+
+  var all_riders = 0, metres = 0
   for to, origins in rides.arrivals {
+    invariant all_riders == rides.arrivals[..to].sum(earlier => earlier.sum())
+    invariant metres == passenger_metres.by_rides(rides.arrivals[..to], marks(route, fit))
+    invariant pairs.values().sum() == (old pairs).values().sum() + all_riders
+
+    spec riders_before = all_riders
+    spec metres_before = metres
     for from, riders in origins {
+      invariant all_riders == riders_before + origins[..from].sum()
+      invariant metres
+        == metres_before + passenger_metres.arriving(origins[..from], marks(route, fit), to)
+      invariant pairs.values().sum() == (old pairs).values().sum() + all_riders
+
       if riders == 0 { continue }
-      @pairs.get_or_insert(Pair { from: fit[from], to: fit[to] }, 0) += riders
-      @riders += riders
-      @metres += riders * @route.distance(fit[from], fit[to])
+      pairs.get_or_insert(Pair { from: fit[from], to: fit[to] }, 0) += riders
+      all_riders += riders
+      metres += riders * route.distance(fit[from], fit[to])
     }
   }
+
+  (all_riders, metres)
 }
 
 // Returns the metres per rider, to the nearest whole number with halves up.
@@ -60,9 +108,12 @@ pub fn Tally.mean(self) -> Int {
 // Returns the bands that have riders, shortest first.
 pub fn Tally.bands(self, width: Int) -> List<Band> {
   require width > 0
+  claim result.sum(band => band.riders) == @riders
 
   var by_start = Map<Int, Int>()
   for pair, riders in @pairs {
+    invariant by_start.values().sum() + _rest.entry_list().sum(entry => entry.value) == @riders
+
     length = @route.distance(pair.from, pair.to)
     by_start.get_or_insert(length - length % width, 0) += riders
   }
@@ -72,8 +123,62 @@ pub fn Tally.bands(self, width: Int) -> List<Band> {
 
 // Ties go by place, so the order in which trips were named makes no difference.
 pub fn Tally.busiest(self, count: Size) -> List<RankedPair> {
+  claim result.size == min(count, @pairs.size)
+  claim if count >= @pairs.size { result.sum(ranked => ranked.riders) == @riders }
+
   var ranked = @pairs.map((pair, riders) => RankedPair { pair, riders })
   ranked.sort_by(it => (-it.riders, it.pair.from, it.pair.to))
   ranked.truncate(count)
   ranked
+}
+
+// ## What the totals should be
+
+pub spec data Member { id: TripId, standing: Standing }
+
+// Whether a counted trip's table matches its counts, as every saved one does.
+pub spec fn Standing.is_sound(self) -> Bool {
+  if self is :counted(_, corrected, rides) {
+    corrected.is_possible() and rides.matches(corrected)
+  } else {
+    true
+  }
+}
+
+pub spec fn are_sound(members: [Member]) -> Bool {
+  every member in members { member.standing.is_sound() }
+}
+
+pub spec fn rejection_of(member: Member) -> [(TripId, TooMuchCorrection)] {
+  if member.standing is :rejected(reason) { [(member.id, reason)] } else { [] }
+}
+
+// The counted trips' corrected boardings.
+pub spec fn boardings_of(members: [Member]) -> Int {
+  members.sum(member => if member.standing is :counted(_, corrected, _) {
+    corrected.boardings.sum()
+  } else {
+    0
+  })
+}
+
+// Each counted trip's corrected load on each stretch, times that stretch's length.
+pub spec fn load_metres_of(members: [Member], route: Route) -> Int {
+  members.sum(member => if member.standing is :counted(fit, corrected, _) {
+    passenger_metres.by_loads(corrected, marks(route, fit))
+  } else {
+    0
+  })
+}
+
+spec fn marks(route: Route, fit: [Size]) -> [Int] { fit.map(place => route.metres_at(place)) }
+
+proof fn rides_agree_with_exits(arrivals: [List<Size>], exits: [Size]) {
+  require arrivals.size == exits.size
+  require every to, origins in arrivals { origins.sum() == exits[to] }
+  claim arrivals.sum(origins => origins.sum()) == exits.sum()
+
+  if arrivals.size > 0 {
+    rides_agree_with_exits(arrivals[..arrivals.size - 1], exits[..exits.size - 1])
+  }
 }

@@ -6,7 +6,8 @@ fn tally_along(distances: [Metres]) -> Tally {
 
 // Adds a trip that only stops at two places.
 fn Tally.add_express(edit self, from: Size, to: Size, riders: Size) {
-  @add("t", :counted([from, to], TravelTable { arrivals: [[], [riders]] }))
+  counts = Counts { boardings: [riders, 0], exits: [0, riders] }
+  @add("t", :counted([from, to], counts, TravelTable { arrivals: [[], [riders]] }))
 }
 
 fn Tally.band_listing(self, width: Int) -> List<Text> {
@@ -19,7 +20,8 @@ fn Tally.pair_listing(self, count: Size) -> List<Text> {
 
 test "rides between the same places are added up, wherever they come in each trip" {
   var tally = tally_along([0, 100, 300, 700])
-  tally.add("t1", :counted([0, 1, 3], TravelTable { arrivals: [[], [2], [0, 3]] }))
+  counts = Counts { boardings: [2, 3, 0], exits: [0, 2, 3] }
+  tally.add("t1", :counted([0, 1, 3], counts, TravelTable { arrivals: [[], [2], [0, 3]] }))
   tally.add_express(1, 3, 4)
   expect tally.counted == 2 and tally.riders == 9 and tally.metres == 4400
   expect tally.pair_listing(9) == ["1-3 7", "0-1 2"]

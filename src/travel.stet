@@ -13,7 +13,7 @@ pub spec fn TravelTable.matches(self, counts: Counts) -> Bool {
     and (every from, boarded in counts.boardings { rides_from(@arrivals, from) == boarded })
 }
 
-spec fn rides_from(arrivals: [List<Size>], from: Int) -> Int {
+pub spec fn rides_from(arrivals: [List<Size>], from: Int) -> Int {
   arrivals.sum(origins => origins.get(from) else 0)
 }
 
