@@ -10,6 +10,10 @@ import ./trips { TripId }
 // The trips have to have finished. Their tables may have 300 million entries in all, so it reads
 // one trip at a time, and lets other tasks run in between. A finished trip never changes meanwhile.
 pub fn measure(route: Route, ids: [TripId]) -> Tally {
+  claim if succeeds {
+    result.route == route and result.members.map(member => member.id) == ids
+  }
+
   var totals = Tally(route)
   for id in ids {
     totals.add(id, store.read_state(database.state(), state => state.standing(id, route)))

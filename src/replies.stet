@@ -54,6 +54,10 @@ pub fn for_summary(state: State, ids: [TripId], top: Size) -> Text {
 }
 
 pub fn for_travel(totals: Tally, top: Size, band_width: Size) -> Text {
+  claim if tally.are_sound(totals.members) {
+    result == wording.travel_reply(totals, totals.bands(band_width), totals.busiest(top))
+  }
+
   heading: List<Text> = [
     "trips {totals.counted} {totals.rejected.size} {totals.off_route.size}",
     "total {totals.riders} {totals.metres} {totals.mean()}",
@@ -62,6 +66,13 @@ pub fn for_travel(totals: Tally, top: Size, band_width: Size) -> Text {
   pairs = totals.busiest(top).map(ranked => pair_line(totals.route, ranked))
   rejected = totals.rejected.map(((id, reason)) => rejected_line(id, reason))
   off_route = totals.off_route.map(id => "off_route {id}")
+  prove pairs.map(line => line.bytes)
+    == totals.busiest(top).map(it => wording.pair_line(totals.route, it))
+  prove bands.map(line => line.bytes)
+    == totals.bands(band_width).map(band => "band {band.from} {band.to} {band.riders}".bytes)
+  prove rejected.map(line => line.bytes)
+    == totals.rejected.map(((id, reason)) => "rejected {id} {reason.needed} {reason.allowed}".bytes)
+  prove off_route.map(line => line.bytes) == totals.off_route.map(id => "off_route {id}".bytes)
   ok(heading + bands + pairs + rejected + off_route)
 }
 
@@ -99,6 +110,8 @@ fn stretch_line(ranked: RankedStretch) -> Text {
 }
 
 fn pair_line(route: Route, ranked: RankedPair) -> Text {
+  claim result == wording.pair_line(route, ranked)
+
   (from, to) = (ranked.pair.from, ranked.pair.to)
   names = "{route.places[from].name} {route.places[to].name}"
   "pair {from + 1} {to + 1} {names} {ranked.riders} {route.distance(from, to)}"

@@ -187,6 +187,20 @@ pub fn State.route(self, name: RouteName) -> Route {
 
 // The trip has to have finished.
 pub fn State.standing(self, id: TripId, route: Route) -> Standing {
+  claim if @is_valid() {
+    result.is_sound()
+      and @sent(id) is some(trip)
+      and @saved_analysis(id) is some(saved)
+      and saved.is_right_for(trip.counted)
+      and match result {
+        :counted(fit, corrected, rides) => {
+          saved == :accepted(corrected, rides) and fitting.is_best_fit(route, trip.stops, fit)
+        }
+        :rejected(reason) => saved == :rejected(reason)
+        :off_route => saved is :accepted(_, _) and fitting.has_no_fit(route, trip.stops)
+      }
+  }
+
   match @outcome(id) {
     :accepted(corrected) => {
       fit = fitting.best_fit(route, @trip(id).stops) else return :off_route

@@ -56,6 +56,8 @@ fn send(edit connection: listener.Connection, reply: Str) {
 }
 
 fn respond(edit connection: listener.Connection, line: [u8]) -> Text {
+  claim before measuring.measure(_, named) { waiting.until_finished(ids: named) returned _ }
+
   match protocol.parse(line) {
     :trip(id, trip) => {
       work.submit("{connection.source()}", id, trip)

@@ -5,8 +5,10 @@
 import ./analysis { Analysis, allowance }
 import ./counts { Counts }
 import ./distances { least_correction }
+import ./routes { Route }
 import ./state { State }
 import ./summary { RankedStretch }
+import ./tally { Band, RankedPair, Tally }
 import ./travel { TravelTable }
 import ./trips { StopName, Trip, TripId }
 
@@ -28,6 +30,26 @@ pub spec fn summary_reply(state: State, ids: [TripId], ranked: [RankedStretch]) 
   rejected = rejections(state, ids)
   heading = "trips {ids.size - rejected.size} {rejected.size}".bytes
   ok([heading] + ranked.map(stretch_line) + rejected)
+}
+
+// Its riders and metres are worked out here from the corrected counts, and not from the tables.
+pub spec fn travel_reply(totals: Tally, bands: [Band], pairs: [RankedPair]) -> [u8] {
+  members = totals.members
+  counted = members.count(member => member.standing is :counted(_, _, _))
+  rejected = members.flat_map(tally.rejection_of)
+  off_route = members.filter(member => member.standing is :off_route).map(it => it.id)
+  metres = tally.load_metres_of(members, totals.route)
+  heading = [
+    "trips {counted} {rejected.size} {off_route.size}".bytes,
+    "total {tally.boardings_of(members)} {metres} {totals.mean()}".bytes,
+  ]
+  ok(
+    heading
+      + bands.map(band => "band {band.from} {band.to} {band.riders}".bytes)
+      + pairs.map(ranked => pair_line(totals.route, ranked))
+      + rejected.map(((id, reason)) => "rejected {id} {reason.needed} {reason.allowed}".bytes)
+      + off_route.map(id => "off_route {id}".bytes)
+  )
 }
 
 pub spec fn stop_lines(names: [StopName], counts: Counts) -> [List<u8>] {
@@ -57,6 +79,13 @@ spec fn ride(rides: TravelTable, from: Int, to: Int) -> [List<u8>] {
 pub spec fn stretch_line(ranked: RankedStretch) -> [u8] {
   RankedStretch { stretch, traffic } = ranked
   "stretch {stretch.from} {stretch.to} {traffic.riders} {traffic.passes} {traffic.peak}".bytes
+}
+
+pub spec fn pair_line(route: Route, ranked: RankedPair) -> [u8] {
+  from = route.places.get(ranked.pair.from) else return []
+  to = route.places.get(ranked.pair.to) else return []
+  places = "{ranked.pair.from + 1} {ranked.pair.to + 1} {from.name} {to.name}"
+  "pair {places} {ranked.riders} {to.metres - from.metres}".bytes
 }
 
 pub spec fn rejections(state: State, ids: [TripId]) -> [List<u8>] {
