@@ -1,6 +1,6 @@
 # Who Rode How Far
 
-A TCP server that repairs bus door counts and estimates how many people rode between each pair of stops. Each trip is saved, and then finishes in the background. A summary waits for the trips that it names, and lists their busiest stretches.
+A TCP server that repairs bus door counts and estimates how many people rode between each pair of stops. Each trip is saved, and then finishes in the background. A summary waits for the trips that it names, and lists their busiest stretches. `TRAVEL` waits too, and says how far people rode along a saved route.
 
     stet build
     tmp/main --listen 127.0.0.1:7000 --data data
@@ -40,6 +40,24 @@ The replies are:
 
 One boarding was added to am1, at Depot. am3 was rejected, since it needed 17 corrections and was allowed 2.
 
+To see how far people rode, go on with:
+
+    ROUTE r1 Depot:0 Mill:400 Market:1000 Park:2500
+    TRAVEL r1 2 1000 am1 am3
+
+The replies are:
+
+    OK 0
+    OK 8
+    trips 1 1 0
+    total 12 20100 1675
+    band 0 1000 3
+    band 1000 2000 2
+    band 2000 3000 7
+    pair 1 4 Depot Park 5 2500
+    pair 1 2 Depot Mill 2 400
+    rejected am3 17 2
+
 ## The protocol
 A request is one line of words, and isn't run or answered until its newline arrives. The reply is `OK n` followed by n lines, or one `ERR` line. A connection's requests are answered in order, so use another connection for work that shouldn't wait.
 
@@ -50,19 +68,24 @@ You can send up to 16 MiB of requests before you read any reply, or less while t
 | `TRIP id stop:boardings:exits …` | None. The trip is on disk, and it's safe to send the same one again |
 | `RESULT id` | `accepted id corrections`, then `stop number name boardings exits load` for each stop, and `ride from to riders` for each pair of stop numbers that has riders. Or just `rejected id needed allowed` |
 | `SUMMARY top id …` | `trips accepted rejected`, then `stretch from to riders passes peak` for each of the `top` busiest, and `rejected id needed allowed` for each rejected trip |
+| `ROUTE name stop:metres …` | None. The route is on disk, and it's safe to send the same one again |
+| `TRAVEL route top band id …` | `trips counted rejected off_route` and `total riders metres mean`. Then `band from to riders` for each band that has riders, shortest first, and `pair from_place to_place from_name to_name riders length` for each of the `top` pairs of places with most riders. Then `rejected id needed allowed` for each rejected trip, and `off_route id` for each accepted one that doesn't fit |
 
 `load` is how many are aboard as the bus leaves. `passes` is how many times a bus drove the stretch, and `peak` is the most that one carried on it.
 
-Ids and stop names are 1 to 64 printable ASCII characters, with no spaces. A trip has 2 to 250 stops, and its counts are from 0 to 999. A summary names 1 to 10,000 trips, and `top` is from 1 to 10,000.
+Ids, route names and stop names are 1 to 64 printable ASCII characters, with no spaces. A trip has 2 to 250 stops, and its counts are from 0 to 999. A summary names 1 to 10,000 trips, and `top` is from 1 to 10,000.
+
+A route has 2 to 250 stops in driving order, each with its distance from the start in whole metres. The first is 0, each is greater than the one before, and none is over 1,000,000. A route may have the same name as a trip. `TRAVEL` names 1 to 10,000 trips, its `top` is from 1 to 50,000, and `band` is from 1 to 1,000,000 metres.
 
 | Error | Meaning |
 |-|-|
-| `ERR bad what` | The `id`, `stop`, `stop_count`, `top` or `trip_count` is malformed or out of range |
-| `ERR exists id` | A different trip has that id |
+| `ERR bad what` | The `band`, `id`, `route`, `stop`, `stop_count`, `top` or `trip_count` is malformed or out of range. A wrong distance is a bad `stop` |
+| `ERR exists id` | A different trip has that id, or for `ROUTE`, a different route has that name |
+| `ERR no_route name` | No such route has been sent |
 | `ERR missing id` | No such trip has been sent |
 | `ERR running id` | That trip is unfinished after a wait of five minutes, or as the server shuts down. Ask again |
 | `ERR too_many_stretches` | The trips cover more than 10,000 different stretches |
-| `ERR down` | The store is full, failing or damaged, or a shutdown interrupted the request. A trip may or may not have been saved, so send it again |
+| `ERR down` | The store is full, failing or damaged, or a shutdown interrupted the request. A trip or a route may or may not have been saved, so send it again |
 | `ERR unknown`, `ERR too_long`, `ERR busy` | The line isn't a command, it's over 1 MiB, or the server has no room for the connection. The connection is closed |
 
 ## The method
@@ -70,6 +93,15 @@ Ids and stop names are 1 to 64 printable ASCII characters, with no spaces. A tri
 2. **Scale** (src/scaling.stet). A table in which every ride is equally likely is repeatedly scaled to fit the exits, the boardings and the number who stay on at each stop. Counts can't show who rode where, so this is an estimate, in which everyone aboard is equally likely to get off.
 3. **Round** (src/rounding.stet). Each entry goes up or down to a whole number, keeping every stop's totals. An entry of 0.3 goes up three times in ten, so that no length of ride is favored when many tables are added up. The draws come from the counts, so the same counts get the same table.
 4. **Let off** (src/travel.stet). Whole passengers are let off stop by stop, following the rounded table. That only changes a table that failed to fit, and it's the step that's proved to match the counts.
+
+## How far people rode
+A route's places are numbered from 1, and several may have the same name. A trip fits if its stops come in the route's order, so it may start late, end early or skip stops.
+
+If a trip fits in several ways, as it can on a loop, `TRAVEL` takes the one with the shortest distance from its first stop to its last, and of those, the one that puts each stop earliest (src/fitting.stet). **That's a guess,** since the stops' names can't show which way the bus really went.
+
+Only accepted trips that fit are counted, with exactly the rides that `RESULT` lists. A rejected trip is only rejected, whether or not it fits. A ride's length is the distance between its two places. `metres` adds up every rider's ride, and `mean` is metres per rider, to the nearest whole number with halves up, or 0 with no riders. Bands start at 0 and are `band` wide, and include `from` but not `to`. Equally busy pairs go by `from_place` and then `to_place`, and pairs with no riders are left out.
+
+The bands and pairs rest on the estimate of who rode where. The totals only rest on the corrected counts and the fit.
 
 ## What's proved
 **The analysis** (src/analysis.stet), for any trip that the parser lets through:
@@ -81,7 +113,7 @@ Ids and stop names are 1 to 64 printable ASCII characters, with no spaces. A tri
 Only those totals are proved, and not who rode where. It's only tested that scaling converges, that rounding moves each entry by less than one rider and favors no ride, and which stops get the corrections.
 
 **The store** (src/state.stet), for every change that a request or a job can make:
-- A saved trip or result is never changed or removed. That's also checked on every write.
+- A saved trip, result or route is never changed or removed. That's also checked on every write.
 - A saved result is a right one, as above, for the counts that are saved under its id. A trip has a table exactly when it has been accepted.
 
 The second rests on a check at each save, that the job analyzed that trip's counts. It's proved from an empty store onward, and rows that an earlier version saved aren't checked again. The proofs take the store library's word for reading and writing rows.
@@ -94,4 +126,12 @@ The second rests on a check at each save, that the job analyzed that trip's coun
 
 The trips that a request has to wait for are proved to be exactly its unfinished ones. That they have all finished is checked as its reply is built.
 
-**The rest is only tested:** reading a request's words, passing it to these functions and sending their reply; `ERR` lines; waiting; that one address's backlog doesn't hold up another's trip; and that each confirmed trip's job runs and is saved, even after a crash, a power failure or a full disk.
+**`TRAVEL`** (src/fitting.stet and src/tally.stet), from such a store:
+- Each trip in its list, which has no repeats, is counted once or named once. It's rejected exactly when it needs too much correction, and otherwise off the route exactly when it has no fit. A counted trip gets the fit that's described above.
+- The `metres` that it prints is each counted trip's corrected load on each stretch times that stretch's length, added up. Its `riders` is their corrected boardings.
+- Its bands add up to `riders`, and so do its pairs when all are listed.
+- It only measures trips once its wait for them has succeeded. That each has finished is checked as it's read.
+
+It's only tested which band and pair each rider is put in, which pairs are listed, the order of bands and pairs, and `mean`. So is passing each trip from the store to the totals (src/measuring.stet), and how long it all takes.
+
+**The rest is only tested:** reading a request's words, passing it to these functions and sending their reply; `ERR` lines; waiting; that one address's backlog doesn't hold up another's trip, nor a large `TRAVEL` other calls; and that each confirmed route is on disk, and each confirmed trip's job runs and is saved, even after a crash, a power failure or a full disk.
