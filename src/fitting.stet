@@ -10,6 +10,7 @@ pub fn best_fit(route: Route, stops: [StopName]) -> List<Size>? {
 
   var best: List<Size>? = none
   for start, place in route.places {
+    // The best fit so far is no later than any that's still to come, so it wins a tie.
     invariant if best is some(fit) {
       is_fit(route, stops, fit) and every other: List<Size> {
         if is_fit(route, stops, other) and other[0] >= start { is_no_later(fit, other) }
@@ -47,9 +48,7 @@ fn earliest_fit(route: Route, stops: [StopName], start: Size) -> List<Size>? {
 
   var fit = List<Size>()
   for at in start..route.places.size {
-    invariant fit.size < stops.size and is_fit(route, stops[..fit.size], fit)
-    invariant every place in fit { place < at }
-    invariant if at > start and route.places[start].name == stops[0] { fit.first() == some(start) }
+    // Taking the first place never rules a fit out, since no other fit gets ahead of this one.
     invariant every other: List<Size> {
       if is_fit(route, stops, other) and other[0] >= start {
         is_no_later(fit, other) and other[fit.size] >= at

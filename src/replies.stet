@@ -66,6 +66,8 @@ pub fn for_travel(totals: Tally, top: Size, band_width: Size) -> Text {
   pairs = totals.busiest(top).map(ranked => pair_line(totals.route, ranked))
   rejected = totals.rejected.map(((id, reason)) => rejected_line(id, reason))
   off_route = totals.off_route.map(id => "off_route {id}")
+
+  // The proof of the reply has to take one kind of line at a time.
   prove pairs.map(line => line.bytes)
     == totals.busiest(top).map(it => wording.pair_line(totals.route, it))
   prove bands.map(line => line.bytes)
@@ -73,6 +75,7 @@ pub fn for_travel(totals: Tally, top: Size, band_width: Size) -> Text {
   prove rejected.map(line => line.bytes)
     == totals.rejected.map(((id, reason)) => "rejected {id} {reason.needed} {reason.allowed}".bytes)
   prove off_route.map(line => line.bytes) == totals.off_route.map(id => "off_route {id}".bytes)
+
   ok(heading + bands + pairs + rejected + off_route)
 }
 
