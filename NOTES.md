@@ -4,8 +4,8 @@
 None.
 
 ## Rules that must always hold
-1. A corrected bus never carries fewer than nobody, and it ends its trip empty.
-2. Nobody gets off before boarding.
+1. A corrected bus never carries fewer than nobody, and it ends its trip empty. That goes for the average trip that PROFILE shows, too.
+2. Nobody gets off before boarding, in a corrected trip or in the average one.
 3. Each table holds whole passengers, and matches the corrected counts at every stop.
 4. Rounding moves each entry of the scaled table by less than one rider, and favors no ride over many trips.
 5. My counts are changed no more than they have to be, and my trip is rejected exactly when that's too much.
@@ -14,18 +14,21 @@ None.
 8. TRAVEL's `metres` equals each counted trip's corrected load on each stretch times that stretch's length, added up. Its bands add up to `riders`, which is those trips' corrected boardings, and so do its pairs when all are listed.
 9. TRAVEL waits for every trip that I named, and each is either counted once or named once as rejected or off the route.
 10. A route that the server has confirmed is never lost or replaced.
+11. Each `boardings` and `exits` that PROFILE shows is less than 0.1 from the exact average, and `load` is the boardings shown so far less the exits shown so far.
+12. PROFILE waits for every trip that I named, and counts or names each just as TRAVEL does.
+13. The same trips give the same `stop` lines in PROFILE, whatever order I name them in.
 
 ## Other rules
 - A trip may be corrected by a tenth of its counted boardings plus exits, rounded down, and by 2 if that's more.
 - A stretch is the ride from one stop to the next, in one direction. A summary ranks it by its riders, added up over the summary's trips.
 - A table is fair when added to others, rather than the likeliest for its own trip, so one quiet trip's table can list an unlikely ride.
-- Results that were saved before src/rounding.stet existed are kept, since a result never changes. They have too few short rides, in RESULT and in TRAVEL's bands and pairs, though their stops, summaries and TRAVEL's totals are right. Sending the counts under a new id gives a fair table.
-- SUMMARY and TRAVEL don't wait for a trip that nobody has sent yet, nor TRAVEL for a route. They're refused at once, since a typing mistake would otherwise look like a slow trip.
+- Results that were saved before src/rounding.stet existed are kept, since a result never changes. They have too few short rides, in RESULT and in TRAVEL's bands and pairs, though their stops, summaries, profiles and TRAVEL's totals are right. Sending the counts under a new id gives a fair table.
+- SUMMARY, TRAVEL and PROFILE don't wait for a trip or a route that nobody has sent yet. They're refused at once, since a typing mistake would otherwise look like a slow trip.
 - Addresses take turns to have their trips analyzed, and connections don't. So a trip can wait behind a backlog from its own address, even on another connection.
 - There are no accounts, so anyone who can reach the address may send and read any trip, and send and use any route.
 - If scaling hasn't fitted after 100 rounds, the trip finishes with the table that it has, which is rounded to match the counts. No such trip is known.
 - Trips and routes are kept for good, so revised counts need a new id, and a revised route needs a new name.
-- A trip that's named twice in SUMMARY or TRAVEL counts once. Rejected and off-route trips are listed in the order that they were first named.
+- A trip that's named twice in SUMMARY, TRAVEL or PROFILE counts once. Rejected and off-route trips are listed in the order that they were first named.
 - Stops are matched across trips, and with a route's, by their exact names. A summary's trips needn't have the same stops.
 - A trip may visit a stop more than once, and a stretch counts each time it's driven.
 - Each of a trip's stops needs a later place on the route than the one before, even if nobody used it. So a trip that goes round a loop twice only fits a route that does too.
