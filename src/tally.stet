@@ -1,4 +1,5 @@
-// Adds up finished trips along a route, to say how far people rode.
+// Adds up finished trips along a route, to say how far people rode and where they got on and off.
+import ./averages
 import ./counts { Counts }
 import ./passenger_metres
 import ./repair { TooMuchCorrection }
@@ -27,6 +28,7 @@ pub type Tally {
   pub readonly off_route: List<TripId> = [],
   pub readonly riders: Int = 0,
   pub readonly metres: Int = 0,
+  by_place: Counts,  // the counted trips' corrected counts, added up at each of the route's places
   pairs: Map<Pair, Int> = Map(),  // the riders of each pair that has any
   pub readonly members: ProofOnly<List<Member>> = proof_only([]),  // the trips that were added
 }
@@ -41,7 +43,10 @@ pub type Tally {
   claim if are_sound(@members) { @metres == load_metres_of(@members, @route) }
   claim @pairs.values().sum() == @riders
 
-pub fn Tally.new(take route: Route) -> Tally { Tally { route } }
+pub fn Tally.new(take route: Route) -> Tally {
+  nobody: List<Size> = List.filled(route.places.size, 0)
+  Tally { route, by_place: Counts { boardings: nobody, exits: nobody } }
+}
 
 pub fn Tally.add(edit self, id: TripId, standing: Standing) {
   claim @members == old @members + [Member { id, standing }] and @route == old @route
@@ -54,6 +59,7 @@ pub fn Tally.add(edit self, id: TripId, standing: Standing) {
         rides_agree_with_exits(rides.arrivals, corrected.exits)
       }
 
+      add_counts(edit @by_place, fit, corrected)
       @riders += riders
       @metres += metres
       @counted += 1
@@ -98,6 +104,18 @@ fn add_rides(
   }
 
   (all_riders, metres)
+}
+
+fn add_counts(edit by_place: Counts, fit: [Size], corrected: Counts) {
+  for stop, place in fit {
+    by_place.boardings[place] += corrected.boardings[stop]
+    by_place.exits[place] += corrected.exits[stop]
+  }
+}
+
+// Returns the counted trips' average counts at each place, in tenths of a person.
+pub fn Tally.average_trip(self) -> Counts? {
+  if @counted == 0 { none } else { averages.in_tenths(@by_place, @counted) }
 }
 
 // Returns the metres per rider, to the nearest whole number with halves up.

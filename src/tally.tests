@@ -62,3 +62,21 @@ test "rejected and off-route trips are named, and add no riders" {
   expect tally.off_route == ["t1"] and tally.rejected.map(((id, _)) => id) == ["t2"]
   expect tally.counted == 0 and tally.riders == 0 and tally.pair_listing(9).is_empty()
 }
+
+test "the average trip is over every counted trip, even at places where some didn't stop" {
+  var tally = tally_along([0, 1, 2, 3, 4])
+  counts = Counts { boardings: [2, 3, 0], exits: [0, 2, 3] }
+  tally.add("t1", :counted([0, 1, 3], counts, TravelTable { arrivals: [[], [2], [0, 3]] }))
+  tally.add_express(1, 4, 4)
+  expect tally.average_trip() == Counts { boardings: [10, 35, 0, 0, 0], exits: [0, 10, 0, 15, 20] }
+}
+
+test "rejected and off-route trips are no part of the average trip" {
+  var tally = tally_along([0, 1])
+  tally.add("t1", :off_route)
+  tally.add("t2", :rejected(TooMuchCorrection { needed: 9, allowed: 2 }))
+  expect tally.average_trip() is none
+
+  tally.add_express(0, 1, 3)
+  expect tally.average_trip() == Counts { boardings: [30, 0], exits: [0, 30] }
+}
