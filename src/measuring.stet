@@ -1,4 +1,4 @@
-// Reads a TRAVEL's trips from the store, without holding up other clients.
+// Reads the trips of a TRAVEL or a PROFILE from the store, without holding up other clients.
 import error
 import tasks
 import server/store

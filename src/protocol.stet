@@ -14,11 +14,12 @@ pub type Request =
   | summary(top: Size, ids: List<TripId>)
   | route(name: RouteName, route: Route)
   | travel(route_name: RouteName, top: Size, band: Size, ids: List<TripId>)
+  | profile(route_name: RouteName, ids: List<TripId>)
 
 pub fn parse(line: [u8]) -> Request {
   // Any trip that gets past this is one that the analysis is proved to finish.
   claim if succeeds and result is :trip(_, trip) { trip.counted.total() <= max_total }
-  claim if succeeds and result is :summary(_, ids) | :travel(_, _, _, ids) {
+  claim if succeeds and result is :summary(_, ids) | :travel(_, _, _, ids) | :profile(_, ids) {
     every id in ids { ids.count_of(id) == 1 }
   }
 
@@ -37,9 +38,10 @@ pub fn parse(line: [u8]) -> Request {
       parse_number(words.get(3) else "", routes.max_metres, :band),
       parse_members(words[4..]),
     )
+    ["PROFILE", name, ..] => :profile(parse_route_name(name), parse_members(words[2..]))
     ["SUMMARY"] => fail Refusal.bad(:top)
     ["TRIP"] | ["RESULT", ..] => fail Refusal.bad(:id)
-    ["ROUTE"] | ["TRAVEL"] => fail Refusal.bad(:route)
+    ["ROUTE"] | ["TRAVEL"] | ["PROFILE"] => fail Refusal.bad(:route)
     else => fail Refusal.unknown
   }
 }

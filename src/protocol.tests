@@ -85,6 +85,17 @@ test "a TRAVEL's first malformed or missing word is the one that's refused" {
   expect parse("TRAVEL r1 1 1 a É") fails :bad(:id)
 }
 
+test "a PROFILE names up to 10,000 trips, and has each once" {
+  expect parse("PROFILE r1 b a b") == :profile("r1", ["b", "a"])
+  expect parse("PROFILE r1{" a".repeat(10_000)}") == :profile("r1", ["a"])
+}
+
+test "a PROFILE's first malformed or missing word is the one that's refused" {
+  expect parse("PROFILE {each("", "É", "É É")}") fails :bad(:route)
+  expect parse("PROFILE r1{" É".repeat(each(0, 10_001))}") fails :bad(:trip_count)
+  expect parse("PROFILE r1 a É") fails :bad(:id)
+}
+
 expect parse("ROUTE") fails :bad(:route)
 expect parse("ROUTE {"x".repeat(65)} A") fails :bad(:route)
 expect parse("TRIP t1 A:99999999999999999999:0 B:0:1") fails :bad(:stop)

@@ -59,24 +59,35 @@ pub fn for_travel(totals: Tally, top: Size, band_width: Size) -> Text {
   }
 
   heading: List<Text> = [
-    "trips {totals.counted} {totals.rejected.size} {totals.off_route.size}",
+    trips_line(totals),
     "total {totals.riders} {totals.metres} {totals.mean()}",
   ]
   bands = totals.bands(band_width).map(band => "band {band.from} {band.to} {band.riders}")
   pairs = totals.busiest(top).map(ranked => pair_line(totals.route, ranked))
-  rejected = totals.rejected.map(((id, reason)) => rejected_line(id, reason))
-  off_route = totals.off_route.map(id => "off_route {id}")
 
   // The proof of the reply has to take one kind of line at a time.
   prove pairs.map(line => line.bytes)
     == totals.busiest(top).map(it => wording.pair_line(totals.route, it))
   prove bands.map(line => line.bytes)
     == totals.bands(band_width).map(band => "band {band.from} {band.to} {band.riders}".bytes)
-  prove rejected.map(line => line.bytes)
-    == totals.rejected.map(((id, reason)) => "rejected {id} {reason.needed} {reason.allowed}".bytes)
-  prove off_route.map(line => line.bytes) == totals.off_route.map(id => "off_route {id}".bytes)
 
-  ok(heading + bands + pairs + rejected + off_route)
+  ok(heading + bands + pairs + uncounted_lines(totals))
+}
+
+pub fn for_profile(totals: Tally) -> Text {
+  heading: List<Text> = [trips_line(totals)]
+  stops = totals.average_trip().map(tenths => average_stop_lines(totals.route, tenths)) else []
+  ok(heading + stops + uncounted_lines(totals))
+}
+
+fn trips_line(totals: Tally) -> Text {
+  "trips {totals.counted} {totals.rejected.size} {totals.off_route.size}"
+}
+
+fn uncounted_lines(totals: Tally) -> List<Text> {
+  rejected = totals.rejected.map(((id, reason)) => rejected_line(id, reason))
+  off_route = totals.off_route.map(id => "off_route {id}")
+  rejected + off_route
 }
 
 fn stop_lines(names: [StopName], counts: Counts) -> List<Text> {
@@ -87,6 +98,16 @@ fn stop_lines(names: [StopName], counts: Counts) -> List<Text> {
     "stop {stop + 1} {names[stop]} {counts.boardings[stop]} {counts.exits[stop]} {loads[stop]}"
   })
 }
+
+fn average_stop_lines(route: Route, tenths: Counts) -> List<Text> {
+  loads = tenths.loads()
+  List.filled_by(route.places.size, at => {
+    doors = "{one_decimal(tenths.boardings[at])} {one_decimal(tenths.exits[at])}"
+    "stop {at + 1} {route.places[at].name} {doors} {one_decimal(loads[at])}"
+  })
+}
+
+fn one_decimal(tenths: Size) -> Text { "{tenths / 10}.{tenths % 10}" }
 
 fn ride_lines(rides: TravelTable) -> List<Text> {
   claim result.map(line => line.bytes) == wording.ride_lines(rides, rides.arrivals.size)

@@ -8,7 +8,10 @@ import ./measuring
 import ./protocol
 import ./refusal { Refusal }
 import ./replies
+import ./routes { RouteName }
 import ./state { database }
+import ./tally { Tally }
+import ./trips { TripId }
 import ./waiting
 import ./work
 
@@ -76,11 +79,22 @@ fn respond(edit connection: listener.Connection, line: [u8]) -> Text {
       replies.ok([])
     }
     :travel(route_name, top, band, ids) => {
-      route = store.read_state(database.state(), state => state.route(route_name))
-      waiting.until_finished(edit connection, ids)
-      replies.for_travel(measuring.measure(route, ids), top, band)
+      replies.for_travel(wait_and_measure(edit connection, route_name, ids), top, band)
+    }
+    :profile(route_name, ids) => {
+      replies.for_profile(wait_and_measure(edit connection, route_name, ids))
     }
   }
+}
+
+fn wait_and_measure(
+  edit connection: listener.Connection,
+  route_name: RouteName,
+  ids: [TripId],
+) -> Tally {
+  route = store.read_state(database.state(), state => state.route(route_name))
+  waiting.until_finished(edit connection, ids)
+  measuring.measure(route, ids)
 }
 
 pub fn send_goodbye(socket: net.Conn, reason: listener.EndReason) {
