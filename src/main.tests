@@ -544,6 +544,24 @@ test "PROFILE waits for its running trips, and holds up nobody else" {
   })
 }
 
+test "when clients send and profile overlapping trips at once, each trip counts once" {
+  with_server(() => {
+    replies = simulate(only: [], () => tasks.map_index(3, i => {
+      sent = "{short_route}\n{short_trip}\nTRIP own{i} A:{2 * i}:0 B:0:{2 * i}\n"
+      requests = "{sent}PROFILE r1 t1 own{i}\n"
+      write_bytes_until("client-{i}", requests, 10s, reply => reply.contains("stop"))
+        .bytes()
+        .utf8_lossy()
+    }))
+
+    for i, reply in replies {
+      average = "{i + 1}.5"
+      stops = "stop 1 A {average} 0.0 {average}\nstop 2 B 0.0 {average} 0.0"
+      expect reply == "OK 0\nOK 0\nOK 0\nOK 3\ntrips 2 0 0\n{stops}\n"
+    }
+  })
+}
+
 // ## A plain model
 
 // There are few of each, so that requests often meet. A trip has two stops, so its result is plain.
@@ -569,6 +587,7 @@ type Action =
   | summary(Top, first: Id, others: List<Id>)
   | route(Id, ModelRoute)
   | travel(route_name: Id, Top, band: Metres, first: Id, others: List<Id>)
+  | profile(route_name: Id, first: Id, others: List<Id>)
   | power_cut
 
 type Actions = List<Action> where it.size <= 16
@@ -675,6 +694,44 @@ fn model_travel(
   model_reply(lines + pairs.sorted().first_items(top).map(it => it.3) + rejected + off_route)
 }
 
+fn model_profile(sent: Map<Id, ModelTrip>, route: ModelRoute, ids: [Id]) -> Text {
+  var seen = Set<Id>(), counted = 0, rejected = List<Text>(), off_route = List<Text>()
+  var boarded_at = List<Int>(), left_at = List<Int>()  // a place for each rider
+  for id in ids {
+    trip = sent.get(id) else return "ERR missing {id.name}"
+    if not seen.add(id) { continue }
+    if trip.is_rejected() {
+      rejected.push("rejected {id.name} {trip.needed()} 2")
+    } else if model_fit(route, trip) is some((_, from, to)) {
+      counted += 1
+      boarded_at.grow_by(trip.load(), from)
+      left_at.grow_by(trip.load(), to)
+    } else {
+      off_route.push("off_route {id.name}")
+    }
+  }
+
+  var lines: List<Text> = ["trips {counted} {rejected.size} {off_route.size}"]
+  if counted > 0 {
+    for at, (place, _) in route {
+      on = model_average_up_to(at, boarded_at, counted)
+      off = model_average_up_to(at, left_at, counted)
+      figures = [
+        on - model_average_up_to(at - 1, boarded_at, counted),
+        off - model_average_up_to(at - 1, left_at, counted),
+        on - off,
+      ]
+      lines.push("stop {at + 1} {place.name} {figures.map(it => it.to_fixed(1)).join(" ")}")
+    }
+  }
+
+  model_reply(lines + rejected + off_route)
+}
+
+fn model_average_up_to(last: Int, places: [Int], trip_count: Int) -> F64 {
+  (10.0 * F64(places.count(at => at <= last)) / F64(trip_count)).round() / 10.0
+}
+
 test "the server agrees with a plain model" (
   first_trips: [ModelTrip; 3],
   first_routes: [ModelRoute; 3],
@@ -711,6 +768,12 @@ test "the server agrees with a plain model" (
           ids = [first] + others
           reply = routes.get(name).map(route => model_travel(sent, route, top, band, ids))
           expect send(client, "TRAVEL {name.name} {top} {band} {ids.map(id => id.name).join(" ")}")
+            == (reply else "ERR no_route {name.name}")
+        }
+        :profile(name, first, others) => {
+          ids = [first] + others
+          reply = routes.get(name).map(route => model_profile(sent, route, ids))
+          expect send(client, "PROFILE {name.name} {ids.map(id => id.name).join(" ")}")
             == (reply else "ERR no_route {name.name}")
         }
         :power_cut => {

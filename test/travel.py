@@ -1,8 +1,9 @@
 #!/usr/bin/env python3
-"""Runs TRAVEL on the built server, beside RESULT and at sizes where it takes time."""
+"""Runs TRAVEL and PROFILE on the built server, beside RESULT and at sizes where they take time."""
 import collections
 import itertools
 import random
+import re
 import select
 import time
 
@@ -17,7 +18,22 @@ def send_even_route(name, stop_count):
     assert Client().call(f"ROUTE {name} {' '.join(places)}") == []
 
 
-def test_travel_agrees_with_results():
+def check_profile(lines, names, trip_count, boardings, exits):
+    """Checks the rules on a reply, given the trips' corrected counts added up at each place."""
+    assert lines[0] == f"trips {trip_count} 0 0" and len(lines) == 1 + len(names)
+    aboard = 0
+    for at, line in enumerate(lines[1:]):
+        assert re.fullmatch(rf"stop {at + 1} {names[at]}( \d+\.\d){{3}}", line), line
+        on, off, load = (int(figure.replace(".", "")) for figure in line.split()[3:])
+        assert abs(on * trip_count - 10 * boardings[at]) < trip_count
+        assert abs(off * trip_count - 10 * exits[at]) < trip_count
+        assert off <= aboard and load == aboard - off + on
+        aboard = load
+
+    assert aboard == 0
+
+
+def test_travel_and_profile_agree_with_results():
     """The trips skip stops on a route that repeats them, and their fits are found by trying all."""
     rng = random.Random(4)
     names, metres = "ABCDBEACFB", list(itertools.accumulate([0] + rng.choices([50, 100], k=9)))
@@ -25,6 +41,7 @@ def test_travel_agrees_with_results():
     assert client.call(f"ROUTE loop {' '.join(f'{n}:{m}' for n, m in zip(names, metres))}") == []
 
     ids, pairs = [f"loop-{i}" for i in range(200)], collections.Counter()
+    boardings, exits = collections.Counter(), collections.Counter()
     for trip_id in ids:
         stops = [names[at] for at in sorted(rng.sample(range(10), rng.randint(2, 7)))]
         counts = zip(stops, *miscounted_trip(rng, len(stops)))
@@ -36,11 +53,19 @@ def test_travel_agrees_with_results():
             if kind == "ride":
                 origin, destination, riders = map(int, figures)
                 pairs[fit[origin - 1], fit[destination - 1]] += riders
+            elif kind == "stop":
+                boardings[fit[int(figures[0]) - 1]] += int(figures[2])
+                exits[fit[int(figures[0]) - 1]] += int(figures[3])
 
     assert client.call(f"TRAVEL loop 50000 1000 {' '.join(ids)}")[3:] == [
         f"pair {a + 1} {b + 1} {names[a]} {names[b]} {pairs[a, b]} {metres[b] - metres[a]}"
         for a, b in sorted(pairs, key=lambda pair: (-pairs[pair], pair))
     ]
+
+    profile = client.call(f"PROFILE loop {' '.join(ids)}")
+    check_profile(profile, names, len(ids), boardings, exits)
+    rng.shuffle(ids)
+    assert client.call(f"PROFILE loop {' '.join(ids)}") == profile
 
 
 def test_longest_travel_request():
@@ -62,12 +87,27 @@ def test_longest_travel_request():
     assert riders == sum(int(row[5]) for row in rows if row[0] == "pair")
 
 
-def check_nobody_is_held_up(ids, client_count):
+def test_longest_profile_request():
+    """It uses the trips of the longest TRAVEL, which are a hundred copies each of the first 100."""
+    client = Client()
+    boardings, exits = collections.Counter(), collections.Counter()
+    for trip_id in MONTH_IDS[:100]:
+        for at, row in enumerate(map(str.split, client.call(f"RESULT {trip_id}")[1:41])):
+            boardings[at] += 100 * int(row[3])
+            exits[at] += 100 * int(row[4])
+
+    started = time.monotonic()
+    profile = client.call(f"PROFILE month {' '.join(MONTH_IDS)}")
+    assert time.monotonic() - started < 5
+    check_profile(profile, [f"{stop:064}" for stop in range(40)], 10_000, boardings, exits)
+
+
+def check_nobody_is_held_up(command, ids, client_count):
     """A new client from the same address is served before any of the large calls is answered."""
     heavy = []
     for _ in range(client_count):
         heavy.append(Client())
-        heavy[-1].send(f"TRAVEL long 50000 1 {' '.join(ids)}")
+        heavy[-1].send(f"{command} {' '.join(ids)}")
 
     client, trip_id = Client(), f"beside-{client_count}"
     assert client.call(trip_request(trip_id, [1, 0], [0, 1])) == []
@@ -78,22 +118,24 @@ def check_nobody_is_held_up(ids, client_count):
         assert client.reply()[0] == f"trips {len(ids)} 0 0"
 
 
-def test_large_travels_hold_up_nobody():
+def test_large_calls_hold_up_nobody():
     ids = [f"crowded-{i}" for i in range(300)]
     send_trips([trip_request(trip_id, *LARGEST) for trip_id in ids])
     send_even_route("long", 250)
     assert Client().call(f"TRAVEL long 1 1 {' '.join(ids)}")[1].split()[1] == str(300 * 137 * 999)
 
-    check_nobody_is_held_up(ids + MONTH_IDS[:9_700], 4)
-    check_nobody_is_held_up(ids[:100], 100)
+    check_nobody_is_held_up("TRAVEL long 50000 1", ids + MONTH_IDS[:9_700], 4)
+    check_nobody_is_held_up("TRAVEL long 50000 1", ids[:100], 100)
+    check_nobody_is_held_up("PROFILE long", ids + MONTH_IDS[:9_700], 5)
 
 
 def main():
     server = start_server()
     try:
-        test_travel_agrees_with_results()
+        test_travel_and_profile_agree_with_results()
         test_longest_travel_request()
-        test_large_travels_hold_up_nobody()
+        test_longest_profile_request()
+        test_large_calls_hold_up_nobody()
     finally:
         server.kill()
 
