@@ -43,6 +43,14 @@ pub type Tally {
   claim if are_sound(@members) { @metres == load_metres_of(@members, @route) }
   claim @pairs.values().sum() == @riders
 
+  claim @by_place.boardings.size == @route.places.size
+  claim every place in 0..@by_place.boardings.size {
+    @by_place.boardings[place] == boardings_at(@members, place)
+      and @by_place.exits[place] == exits_at(@members, place)
+  }
+
+  claim if are_sound(@members) { @by_place.is_possible() }
+
 pub fn Tally.new(take route: Route) -> Tally {
   nobody: List<Size> = List.filled(route.places.size, 0)
   Tally { route, by_place: Counts { boardings: nobody, exits: nobody } }
@@ -107,7 +115,33 @@ fn add_rides(
 }
 
 fn add_counts(edit by_place: Counts, fit: [Size], corrected: Counts) {
+  spec before = old by_place
+  claim by_place.boardings.size == before.boardings.size
+  claim every at in 0..by_place.boardings.size {
+    by_place.boardings[at] == before.boardings[at] + people_at(corrected.boardings, fit, at)
+      and by_place.exits[at] == before.exits[at] + people_at(corrected.exits, fit, at)
+  }
+
+  spec is_sound = before.is_possible() and corrected.is_possible() and is_in_order(fit, corrected)
+  claim if is_sound { by_place.is_possible() }
+
   for stop, place in fit {
+    invariant by_place.boardings.size == before.boardings.size
+    invariant every at in 0..by_place.boardings.size {
+      by_place.boardings[at]
+          == before.boardings[at] + people_at(corrected.boardings, fit[..stop], at)
+        and by_place.exits[at] == before.exits[at] + people_at(corrected.exits, fit[..stop], at)
+    }
+
+    // Whoever is aboard so far stays on through every later place.
+    invariant if is_sound {
+      by_place.boardings.sum() - by_place.exits.sum() == corrected.load_after(stop - 1)
+        and every at in 0..by_place.boardings.size {
+          by_place.staying_at(at)
+            >= if stop > 0 and at > fit[stop - 1] { corrected.load_after(stop - 1) } else { 0 }
+        }
+    }
+
     by_place.boardings[place] += corrected.boardings[stop]
     by_place.exits[place] += corrected.exits[stop]
   }
@@ -115,6 +149,10 @@ fn add_counts(edit by_place: Counts, fit: [Size], corrected: Counts) {
 
 // Returns the counted trips' average counts at each place, in tenths of a person.
 pub fn Tally.average_trip(self) -> Counts? {
+  claim (result is none) == (@counted == 0)
+  claim if result is some(shown) { is_average(shown, @members, @route) }
+  claim if result is some(shown) and are_sound(@members) { shown.is_possible() }
+
   if @counted == 0 { none } else { averages.in_tenths(@by_place, @counted) }
 }
 
@@ -154,13 +192,17 @@ pub fn Tally.busiest(self, count: Size) -> List<RankedPair> {
 
 pub spec data Member { id: TripId, standing: Standing }
 
-// Whether a counted trip's table matches its counts, as every saved one does.
+// Whether a counted trip's table and fit match its counts, as those from the store do.
 pub spec fn Standing.is_sound(self) -> Bool {
-  if self is :counted(_, corrected, rides) {
-    corrected.is_possible() and rides.matches(corrected)
+  if self is :counted(fit, corrected, rides) {
+    corrected.is_possible() and rides.matches(corrected) and is_in_order(fit, corrected)
   } else {
     true
   }
+}
+
+spec fn is_in_order(fit: [Size], corrected: Counts) -> Bool {
+  fit.size == corrected.boardings.size and every stop in 1..fit.size { fit[stop - 1] < fit[stop] }
 }
 
 pub spec fn are_sound(members: [Member]) -> Bool {
@@ -187,6 +229,44 @@ pub spec fn load_metres_of(members: [Member], route: Route) -> Int {
   } else {
     0
   })
+}
+
+// Whether each figure is less than a tenth from the counted trips' exact average at its place.
+pub spec fn is_average(shown: Counts, members: [Member], route: Route) -> Bool {
+  counted = members.count(member => member.standing is :counted(_, _, _))
+  shown.boardings.size == route.places.size and every place in 0..route.places.size {
+    averages.is_within_a_tenth(shown.boardings[place], boardings_at(members, place), counted)
+      and averages.is_within_a_tenth(shown.exits[place], exits_at(members, place), counted)
+  }
+}
+
+spec fn boardings_at(members: [Member], place: Int) -> Int {
+  members.sum(member => if member.standing is :counted(fit, corrected, _) {
+    people_at(corrected.boardings, fit, place)
+  } else {
+    0
+  })
+}
+
+spec fn exits_at(members: [Member], place: Int) -> Int {
+  members.sum(member => if member.standing is :counted(fit, corrected, _) {
+    people_at(corrected.exits, fit, place)
+  } else {
+    0
+  })
+}
+
+// A trip's count at a place, which is 0 if it didn't stop there.
+spec fn people_at(people: [Size], fit: [Size], place: Int) -> Int {
+  last = fit.last() else return 0
+  stop = fit.size - 1
+  people_at(people, fit[..stop], place) + if last == place { people.get(stop) else 0 } else { 0 }
+}
+
+// The order in which trips were named makes no difference to their average.
+pub proof fn order_is_ignored(a: Tally, b: Tally) {
+  require a.route == b.route and is_permutation(a.members, b.members)
+  claim a.average_trip() == b.average_trip()
 }
 
 spec fn marks(route: Route, fit: [Size]) -> [Int] { fit.map(place => route.metres_at(place)) }
