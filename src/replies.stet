@@ -75,16 +75,22 @@ pub fn for_travel(totals: Tally, top: Size, band_width: Size) -> Text {
 }
 
 pub fn for_profile(totals: Tally) -> Text {
+  claim result == wording.profile_reply(totals, totals.average_trip())
+
   heading: List<Text> = [trips_line(totals)]
   stops = totals.average_trip().map(tenths => average_stop_lines(totals.route, tenths)) else []
   ok(heading + stops + uncounted_lines(totals))
 }
 
 fn trips_line(totals: Tally) -> Text {
+  claim result == wording.trips_line(totals.members)
+
   "trips {totals.counted} {totals.rejected.size} {totals.off_route.size}"
 }
 
 fn uncounted_lines(totals: Tally) -> List<Text> {
+  claim result.map(line => line.bytes) == wording.uncounted_lines(totals.members)
+
   rejected = totals.rejected.map(((id, reason)) => rejected_line(id, reason))
   off_route = totals.off_route.map(id => "off_route {id}")
   rejected + off_route
@@ -100,6 +106,8 @@ fn stop_lines(names: [StopName], counts: Counts) -> List<Text> {
 }
 
 fn average_stop_lines(route: Route, tenths: Counts) -> List<Text> {
+  claim result.map(line => line.bytes) == wording.average_stop_lines(route, tenths)
+
   loads = tenths.loads()
   List.filled_by(route.places.size, at => {
     doors = "{one_decimal(tenths.boardings[at])} {one_decimal(tenths.exits[at])}"

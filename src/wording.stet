@@ -8,7 +8,7 @@ import ./distances { least_correction }
 import ./routes { Route }
 import ./state { State }
 import ./summary { RankedStretch }
-import ./tally { Band, RankedPair, Tally }
+import ./tally { Band, Member, RankedPair, Tally }
 import ./travel { TravelTable }
 import ./trips { StopName, Trip, TripId }
 
@@ -35,21 +35,37 @@ pub spec fn summary_reply(state: State, ids: [TripId], ranked: [RankedStretch]) 
 // Its riders and metres are worked out here from the corrected counts, and not from the tables.
 pub spec fn travel_reply(totals: Tally, bands: [Band], pairs: [RankedPair]) -> [u8] {
   members = totals.members
-  counted = members.count(member => member.standing is :counted(_, _, _))
-  rejected = members.flat_map(tally.rejection_of)
-  off_route = members.filter(member => member.standing is :off_route).map(it => it.id)
   metres = tally.load_metres_of(members, totals.route)
   heading = [
-    "trips {counted} {rejected.size} {off_route.size}".bytes,
+    trips_line(members),
     "total {tally.boardings_of(members)} {metres} {totals.mean()}".bytes,
   ]
   ok(
     heading
       + bands.map(band => "band {band.from} {band.to} {band.riders}".bytes)
       + pairs.map(ranked => pair_line(totals.route, ranked))
-      + rejected.map(((id, reason)) => "rejected {id} {reason.needed} {reason.allowed}".bytes)
-      + off_route.map(id => "off_route {id}".bytes)
+      + uncounted_lines(members)
   )
+}
+
+pub spec fn profile_reply(totals: Tally, average: Counts?) -> [u8] {
+  stops = if average is some(tenths) { average_stop_lines(totals.route, tenths) } else { [] }
+  ok([trips_line(totals.members)] + stops + uncounted_lines(totals.members))
+}
+
+pub spec fn trips_line(members: [Member]) -> [u8] {
+  counted = members.count(member => member.standing is :counted(_, _, _))
+  "trips {counted} {members.flat_map(tally.rejection_of).size} {off_route(members).size}".bytes
+}
+
+pub spec fn uncounted_lines(members: [Member]) -> [List<u8>] {
+  rejected = members.flat_map(tally.rejection_of)
+  rejected.map(((id, reason)) => "rejected {id} {reason.needed} {reason.allowed}".bytes)
+    + off_route(members).map(id => "off_route {id}".bytes)
+}
+
+spec fn off_route(members: [Member]) -> [TripId] {
+  members.filter(member => member.standing is :off_route).map(it => it.id)
 }
 
 pub spec fn stop_lines(names: [StopName], counts: Counts) -> [List<u8>] {
@@ -58,6 +74,17 @@ pub spec fn stop_lines(names: [StopName], counts: Counts) -> [List<u8>] {
     "stop {at + 1} {names[at]} {counts.boardings[at]} {counts.exits[at]} {load}".bytes
   })
 }
+
+pub spec fn average_stop_lines(route: Route, tenths: Counts) -> [List<u8>] {
+  range_list(0, min(route.places.size, tenths.boardings.size)).map(at => {
+    "stop {at + 1} {route.places[at].name}".bytes
+      + figure(tenths.boardings[at])
+      + figure(tenths.exits[at])
+      + figure(tenths.load_after(at))
+  })
+}
+
+spec fn figure(tenths: Int) -> [u8] { " {tenths / 10}.{tenths % 10}".bytes }
 
 // The lines for the rides that began before the stop `end`.
 pub spec fn ride_lines(rides: TravelTable, end: Int) -> [List<u8>] {
