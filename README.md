@@ -1,6 +1,6 @@
 # Who Rode How Far
 
-A TCP server that repairs bus door counts and estimates how many people rode between each pair of stops. Each trip is saved, and then finishes in the background. A summary waits for the trips that it names, and lists their busiest stretches. `TRAVEL` waits too, and says how far people rode along a saved route.
+A TCP server that repairs bus door counts and estimates how many people rode between each pair of stops. Each trip is saved, and then finishes in the background. A summary waits for the trips that it names, and lists their busiest stretches. `TRAVEL` waits too, and says how far people rode along a saved route. `PROFILE` shows the average trip on one, stop by stop.
 
     stet build
     tmp/main --listen 127.0.0.1:7000 --data data
@@ -58,6 +58,16 @@ The replies are:
     pair 1 2 Depot Mill 2 400
     rejected am3 17 2
 
+For the average trip, `PROFILE r1 am1 am2 am3` gets:
+
+    OK 6
+    trips 2 1 0
+    stop 1 Depot 7.0 0.0 7.0
+    stop 2 Mill 4.5 1.5 10.0
+    stop 3 Market 0.5 3.5 7.0
+    stop 4 Park 0.0 7.0 0.0
+    rejected am3 17 2
+
 ## The protocol
 A request is one line of words, and isn't run or answered until its newline arrives. The reply is `OK n` followed by n lines, or one `ERR` line. A connection's requests are answered in order, so use another connection for work that shouldn't wait.
 
@@ -70,12 +80,13 @@ You can send up to 16 MiB of requests before you read any reply, or less while t
 | `SUMMARY top id …` | `trips accepted rejected`, then `stretch from to riders passes peak` for each of the `top` busiest, and `rejected id needed allowed` for each rejected trip |
 | `ROUTE name stop:metres …` | None. The route is on disk, and it's safe to send the same one again |
 | `TRAVEL route top band id …` | `trips counted rejected off_route` and `total riders metres mean`. Then `band from to riders` for each band that has riders, shortest first, and `pair from_place to_place from_name to_name riders length` for each of the `top` pairs of places with most riders. Then `rejected id needed allowed` for each rejected trip, and `off_route id` for each accepted one that doesn't fit |
+| `PROFILE route id …` | `trips counted rejected off_route`. Then, if any trip was counted, `stop place name boardings exits load` for every place on the route, in driving order. Then the `rejected` and `off_route` lines, as for `TRAVEL` |
 
 `load` is how many are aboard as the bus leaves. `passes` is how many times a bus drove the stretch, and `peak` is the most that one carried on it.
 
 Ids, route names and stop names are 1 to 64 printable ASCII characters, with no spaces. A trip has 2 to 250 stops, and its counts are from 0 to 999. A summary names 1 to 10,000 trips, and `top` is from 1 to 10,000.
 
-A route has 2 to 250 stops in driving order, each with its distance from the start in whole metres. The first is 0, each is greater than the one before, and none is over 1,000,000. A route may have the same name as a trip. `TRAVEL` names 1 to 10,000 trips, its `top` is from 1 to 50,000, and `band` is from 1 to 1,000,000 metres.
+A route has 2 to 250 stops in driving order, each with its distance from the start in whole metres. The first is 0, each is greater than the one before, and none is over 1,000,000. A route may have the same name as a trip. `TRAVEL` and `PROFILE` name 1 to 10,000 trips. `TRAVEL`'s `top` is from 1 to 50,000, and its `band` is from 1 to 1,000,000 metres.
 
 | Error | Meaning |
 |-|-|
@@ -102,6 +113,13 @@ If a trip fits in several ways, as it can on a loop, `TRAVEL` takes the one with
 Only accepted trips that fit are counted, with exactly the rides that `RESULT` lists. A rejected trip is only rejected, whether or not it fits. A ride's length is the distance between its two places. `metres` adds up every rider's ride, and `mean` is metres per rider, to the nearest whole number with halves up, or 0 with no riders. Bands start at 0 and are `band` wide, and include `from` but not `to`. Equally busy pairs go by `from_place` and then `to_place`, and pairs with no riders are left out.
 
 The bands and pairs rest on the estimate of who rode where. The totals only rest on the corrected counts and the fit.
+
+## The average trip
+`PROFILE` waits for, fits and counts its trips just as `TRAVEL` does. At each place, `boardings` and `exits` are the counted trips' corrected counts there, added up and divided by the number of counted trips. A counted trip that didn't stop there adds 0, and is still among those divided by. **So short trips lower the averages at places that they never reach.**
+
+Every figure has one decimal, and `load` is the boardings shown so far less the exits shown so far.
+
+An average is rounded up or down, and **not always to its nearest tenth.** It's each column's running total that goes to the nearest tenth, with halves up (src/averages.stet). So three places that each average a third of a rider may show 0.3, 0.4 and 0.3. That keeps every figure, including `load`, less than 0.1 from the exact average. Rounding each by itself would let errors pile up, until the bus carried fewer than nobody or didn't end empty.
 
 ## What's proved
 **The analysis** (src/analysis.stet), for any trip that the parser lets through:
@@ -134,4 +152,12 @@ The trips that a request has to wait for are proved to be exactly its unfinished
 
 It's only tested which band and pair each rider is put in, which pairs are listed, the order of bands and pairs, and `mean`. So is passing each trip from the store to the totals (src/measuring.stet), and how long it all takes.
 
-**The rest is only tested:** reading a request's words, passing it to these functions and sending their reply; `ERR` lines; waiting; that one address's backlog doesn't hold up another's trip, nor a large `TRAVEL` other calls; and that each confirmed route is on disk, and each confirmed trip's job runs and is saved, even after a crash, a power failure or a full disk.
+**`PROFILE`** (src/tally.stet and src/averages.stet), from such a store:
+- It counts or names each trip just as `TRAVEL` does, and only once its wait for them has succeeded.
+- If any trip was counted, it prints every place. Each `boardings` and `exits` is less than 0.1 from the exact average, and `load` is the boardings shown so far less the exits shown so far.
+- In the figures that it prints, no load is negative, nobody gets off before boarding, and the bus ends empty.
+- The same trips give the same `stop` lines in any order.
+
+As for `TRAVEL`, passing each trip from the store to the totals is only tested, and so is how long it takes.
+
+**The rest is only tested:** reading a request's words, passing it to these functions and sending their reply; `ERR` lines; waiting; that one address's backlog doesn't hold up another's trip, nor a large `TRAVEL` or `PROFILE` other calls; and that each confirmed route is on disk, and each confirmed trip's job runs and is saved, even after a crash, a power failure or a full disk.
