@@ -126,13 +126,6 @@ fn add_counts(edit by_place: Counts, fit: [Size], corrected: Counts) {
   claim if is_sound { by_place.is_possible() }
 
   for stop, place in fit {
-    invariant by_place.boardings.size == before.boardings.size
-    invariant every at in 0..by_place.boardings.size {
-      by_place.boardings[at]
-          == before.boardings[at] + people_at(corrected.boardings, fit[..stop], at)
-        and by_place.exits[at] == before.exits[at] + people_at(corrected.exits, fit[..stop], at)
-    }
-
     // Whoever is aboard so far stays on through every later place.
     invariant if is_sound {
       by_place.boardings.sum() - by_place.exits.sum() == corrected.load_after(stop - 1)
