@@ -122,42 +122,41 @@ Every figure has one decimal, and `load` is the boardings shown so far less the 
 An average is rounded up or down, and **not always to its nearest tenth.** It's each column's running total that goes to the nearest tenth, with halves up (src/averages.stet). So three places that each average a third of a rider may show 0.3, 0.4 and 0.3. That keeps every figure, including `load`, less than 0.1 from the exact average. Rounding each by itself would let errors pile up, until the bus carried fewer than nobody or didn't end empty.
 
 ## What's proved
-**The analysis** (src/analysis.stet), for any trip that the parser lets through:
-- It ends, and never panics. Its time and memory are only tested, on the largest trip.
+**Each trip's analysis** (src/analysis.stet), for any trip within the limits above:
+- It ends, and never panics.
 - Corrected loads are never negative, nobody gets off before boarding, and the bus ends empty.
 - The table holds whole passengers, and matches the corrected boardings and exits at every stop, even if scaling didn't converge.
 - No smaller correction would make the counts possible, and a trip is rejected exactly when the smallest one is over the limit above.
 
-Only those totals are proved, and not who rode where. It's only tested that scaling converges, that rounding moves each entry by less than one rider and favors no ride, and which stops get the corrections.
+Who rode where isn't proved. It's only tested which stops get the corrections, that scaling converges, and that rounding moves each entry by less than one rider.
 
-**The store** (src/state.stet), for every change that a request or a job can make:
-- A saved trip, result or route is never changed or removed. That's also checked on every write.
-- A saved result is a right one, as above, for the counts that are saved under its id. A trip has a table exactly when it has been accepted.
+That rounding favors no ride is only tested on trips whose counts vary widely. **It does favor some when many trips have the same counts,** as on a short, quiet route, and that skews `TRAVEL`'s bands and pairs. REVIEWS.md has an example.
 
-The second rests on a check at each save, that the job analyzed that trip's counts. It's proved from an empty store onward, and rows that an earlier version saved aren't checked again. The proofs take the store library's word for reading and writing rows.
+**The saved data** (src/state.stet):
+- A saved trip, result or route is never changed or removed.
+- Each saved result meets the rules above, for the counts that are saved under its id. That it's filed under the right trip is checked at each save.
 
-**The replies** (src/replies.stet), byte for byte, whenever one is built from such a store:
+These proofs, and those of the replies below, trust the store library to read back what it wrote. They also assume that any results from an earlier version meet the rules, since those aren't checked again.
+
+**`RESULT` and `SUMMARY`** (src/replies.stet):
 - `RESULT` prints the corrected counts and the table, and the true loads, corrections, `needed` and `allowed`.
-- `SUMMARY` counts each accepted trip in its list, from which the parser is proved to remove repeats. It names exactly the ones that need too much correction, with their true `needed` and `allowed`.
-- It lists the `top` busiest stretches that those accepted trips drove, or all of them if there are fewer. Each appears once, busiest first with ties by name, and its `riders`, `passes` and `peak` are those of the trips' corrected counts.
+- `SUMMARY` counts each accepted trip once, even if it's named twice. It lists as rejected exactly those that need too much correction, with their true `needed` and `allowed`.
+- It lists the `top` busiest stretches that the accepted trips drove, or all of them if there are fewer. Each appears once, busiest first with ties by name, and its `riders`, `passes` and `peak` come from the corrected counts.
 - It's refused for too many stretches exactly when there are over 10,000.
 
-The trips that a request has to wait for are proved to be exactly its unfinished ones. That they have all finished is checked as its reply is built.
-
-**`TRAVEL`** (src/fitting.stet and src/tally.stet), from such a store:
-- Each trip in its list, which has no repeats, is counted once or named once. It's rejected exactly when it needs too much correction, and otherwise off the route exactly when it has no fit. A counted trip gets the fit that's described above.
-- The `metres` that it prints is each counted trip's corrected load on each stretch times that stretch's length, added up. Its `riders` is their corrected boardings.
+**`TRAVEL` and `PROFILE`** (src/fitting.stet, src/tally.stet and src/averages.stet):
+- In both, each trip that you name is counted once, or listed once as rejected or off the route. It's rejected exactly when it needs too much correction, and otherwise off the route exactly when it has no fit. A counted trip gets the fit that's described above.
+- `TRAVEL`'s `metres` is each counted trip's corrected load on each stretch times that stretch's length, added up. Its `riders` is their corrected boardings.
 - Its bands add up to `riders`, and so do its pairs when all are listed.
-- It only measures trips once its wait for them has succeeded. That each has finished is checked as it's read.
+- `PROFILE` prints every place, if any trip was counted. Each `boardings` and `exits` is less than 0.1 from the exact average, and `load` is the boardings shown so far less the exits shown so far.
+- In `PROFILE`'s figures, no load is negative, nobody gets off before boarding, and the bus ends empty.
+- The same trips give the same `stop` lines, whatever order you name them in.
 
-It's only tested which band and pair each rider is put in, which pairs are listed, the order of bands and pairs, and `mean`. So is passing each trip from the store to the totals (src/measuring.stet), and how long it all takes.
+These are proved in two parts: fitting one saved trip, and adding up and printing the fitted trips. It's only tested that the saved route and trips are handed from one part to the other unchanged (src/measuring.stet). It's also only tested which band and pair each rider is put in, which pairs are listed, the order of bands and pairs, and `mean`.
 
-**`PROFILE`** (src/tally.stet and src/averages.stet), from such a store:
-- It counts or names each trip just as `TRAVEL` does, and only once its wait for them has succeeded.
-- If any trip was counted, it prints every place. Each `boardings` and `exits` is less than 0.1 from the exact average, and `load` is the boardings shown so far less the exits shown so far.
-- In the figures that it prints, no load is negative, nobody gets off before boarding, and the bus ends empty.
-- The same trips give the same `stop` lines in any order.
+**Waiting** is only tested, for all four commands. What's proved is which of the named trips are still unfinished, and that `TRAVEL` and `PROFILE` add up nothing until their wait has returned. Each trip is checked to have finished as the reply is built, so an unfinished one can't be counted or left out.
 
-As for `TRAVEL`, passing each trip from the store to the totals is only tested, and so is how long it takes.
-
-**The rest is only tested:** reading a request's words, passing it to these functions and sending their reply; `ERR` lines; waiting; that one address's backlog doesn't hold up another's trip, nor a large `TRAVEL` or `PROFILE` other calls; and that each confirmed route is on disk, and each confirmed trip's job runs and is saved, even after a crash, a power failure or a full disk.
+**The rest is only tested:**
+- Reading a request's words, passing them to the proved code, sending the reply, and `ERR` lines.
+- That each confirmed trip and route is on disk, and each confirmed trip's analysis is run and saved, even after a crash, a power failure or a full disk.
+- How long anything takes, that one address's backlog doesn't hold up another's trip, and that a large `TRAVEL` or `PROFILE` doesn't hold up other calls.
