@@ -50,3 +50,25 @@ These are known gaps, and not bugs, but each could hurt a user.
 - **Waiting:** 300 callers at once, callers who leave, and a batch that's queued behind a wait of over a minute.
 - **Saving:** 20 callers racing for one id or route name, and 16 kills or shutdowns while busy, after which all 35,172 confirmed trips and 3,582 routes were there.
 - **The data folder:** a link to it, a second server on it, replacing it while in use, and each file cut short, altered or removed. The server refused to start or to write, or else its answers were right.
+
+## 2027-01-09, a second review, at f21fdd7
+No new bug was found. The code hasn't changed since the review above, so its rounding bug is still open. This one looked where that didn't, again on the built server.
+
+### For the owner to decide
+These follow README.md and NOTES.md, so they aren't bugs, but each could mislead a user with no warning.
+- **Corrections pile up at the busiest stop, and at the earliest in a tie.** README.md says that they're shared in proportion to the counts. Each trip's are, as nearly as whole people allow, but what's left over always goes the same way, so it doesn't even out over many trips.
+  - On `ROUTE r A:0 B:1000 C:2000 D:3000`, 1,000 trips of `A:10:0 B:0:3 C:0:3 D:0:3` get all 1,000 missed exits at B. PROFILE's exits are 4.0, 3.0 and 3.0, and TRAVEL's `mean` is 1,900. In proportion, they'd be about 3.3 each, and 2,000.
+  - Varied trips show it less. In 10,000 trips, 20 riders boarded at the first of nine evenly spaced stops, 30% got off at the second and 10% at each later one, and 5% of exits were missed. PROFILE had 6.3 exits at the second stop, where proportional shares give 6.0, and TRAVEL's `metres` was 1.7% lower than they give.
+- **If some trips skip stops, SUMMARY can put a quieter stretch first.** After `TRIP k1 A:10:0 B:0:2 C:5:8 D:0:5` and `TRIP k2 A:10:0 C:7:10 D:0:7`, `SUMMARY 9 k1 k2` puts C–D first, with 12 riders. But on route r, 20 rode from A as far as B, and 18 from B as far as C. The second trip's riders are under A–C, which is a stretch of its own. That matters for expresses, and for counters that only report the stops where the doors opened.
+- **Doors that open twice at a stop put a trip off the route,** if each opening is sent. `TRIP m A:5:0 B:1:1 B:2:0 C:0:7` is accepted, and SUMMARY lists a `stretch B B` for it, but PROFILE on route r lists it as `off_route`.
+
+### What else was tried, with nothing wrong
+- **Scaling:** 2,500 trips of up to 250 stops that were built to make it overflow or underflow, with long runs where nearly everyone gets off. Every ride was less than one rider from the exact table.
+- **Large backlogs:** 700,000 trips of 40 stops with `STET_MEMORY=128M`, and 160,000 of 250 stops with 256M, and with 64M and a kill. Every trip finished. The 160,000 took 7 minutes in 256M, and about 25 in 64M, where some analyses ran out of memory and were retried.
+- **Large replies in little memory:** 16 TRAVELs of 31,376 lines at once in 256M, and four 6 MiB batches at once in 128M.
+- **One analyst's work beside another's:** a TRAVEL of 10,000 trips of 40 stops took 0.1 s alone, under 0.4 s beside a stream of SUMMARY, RESULT or TRAVEL calls, and 7.5 s while 50 connections sent trips.
+- **Failing writes,** made by a limit on file size during a backlog. TRIP got `ERR down`, RESULT still worked, and the server recovered by itself with every confirmed trip.
+- **Upgrading and going back:** today's build finished the trips of the build at 26396f7, which was killed while busy. That build then refused to start rather than drop a route.
+- **Time limits, on the real clock:** five idle minutes, a request that never ends, a batch that trickles in for over two minutes, slow readers, and `ERR running` after five minutes.
+- **A full server:** `ERR busy` came after 1,506 connections, or 16 in 256M, and another address still got in.
+- **A first line** with an id like a URL or a path, or with leading zeros, a leading space or a byte-order mark. The last gets `ERR unknown`.
