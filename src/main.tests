@@ -562,6 +562,54 @@ test "when clients send and profile overlapping trips at once, each trip counts 
   })
 }
 
+// ## Many trips with the same counts
+
+const even_route = "ROUTE r A:0 B:1000 C:2000 D:3000"
+
+fn numbered(prefix: Str) -> List<Text> { List.filled_by(1000, i => "{prefix}{i}") }
+
+fn save_copies(ids: [Text], stops: Str) {
+  requests = ids.map(id => "TRIP {id} {stops}\n").join("")
+  wanted = "OK 0\n".repeat(ids.size)
+  expect write_bytes_until("client", requests, 1m, reply => reply.bytes().size >= wanted.size)
+      .bytes()
+    == wanted
+}
+
+// Returns the number in the word at this index, on the one line that starts with `prefix`.
+fn figure(reply: Str, prefix: Str, index: Size) -> F64 {
+  [line] = reply.lines().filter(line => line.starts_with("{prefix} ")) else {
+    panic("one line starts with {prefix} in {reply}")
+  }
+
+  line.words().list()[index].to_float() else panic("it's a number")
+}
+
+test "on a quiet route, TRAVEL shares riders among all the pairs that they could have ridden" {
+  with_server(() => {
+    save([even_route])
+    save_copies(numbered("t"), "A:1:0 B:1:0 C:0:1 D:0:1")
+    reply = send("client", "TRAVEL r 10 1000 {numbered("t").join(" ")}")
+    expect reply.lines()[1..3].join("\n") == "trips 1000 0 0\ntotal 2000 4000000 2000"
+    expect reply.count("pair ") == 4
+    for pair in ["1 3 A C", "1 4 A D", "2 3 B C", "2 4 B D"] {
+      expect 430.0 <= figure(reply, "pair {pair}", 5) <= 570.0
+    }
+  })
+}
+
+test "ids that only differ in the middle favor no ride" {
+  ids = List.filled_by(900, i => "2027-01-09/{(i + 1).zero_pad(3)}/out")
+  with_server(() => {
+    save([even_route])
+    save_copies(ids, "A:1:0 B:2:0 C:0:1 D:0:2")
+    reply = send("client", "TRAVEL r 10 1000 {ids.join(" ")}")
+    for (pair, riders) in [("1 3", 300.0), ("1 4", 600.0), ("2 3", 600.0), ("2 4", 1200.0)] {
+      expect (figure(reply, "pair {pair}", 5) - riders).abs() <= 65.0
+    }
+  })
+}
+
 // ## A plain model
 
 // There are few of each, so that requests often meet. A trip has two stops, so its result is plain.
