@@ -7,7 +7,7 @@ None.
 1. A corrected bus never carries fewer than nobody, and it ends its trip empty. That goes for the average trip that PROFILE shows, too.
 2. Nobody gets off before boarding, in a corrected trip or in the average one.
 3. Each table holds whole passengers, and matches the corrected counts at every stop.
-4. Rounding moves each entry of the scaled table by less than one rider, and favors no ride over many trips.
+4. Rounding moves each entry of the scaled table by less than one rider, and favors no ride over many trips, even if they have the same counts and their ids are alike.
 5. My counts are changed no more than they have to be, and my trip is rejected exactly when that's too much.
 6. A summary waits for every trip that I named, counts each accepted one once, and names each rejected one.
 7. A trip that the server has confirmed is never lost or replaced, and it finishes whatever happens to other trips or to my connection.
@@ -17,6 +17,7 @@ None.
 11. Each `boardings` and `exits` that PROFILE shows is less than 0.1 from the exact average, and `load` is the boardings shown so far less the exits shown so far.
 12. PROFILE waits for every trip that I named, and counts or names each just as TRAVEL does.
 13. The same trips give the same `stop` lines in PROFILE, whatever order I name them in.
+14. The same trip under the same id always gets the same result, on any server, whatever was sent before it.
 
 ## Other rules
 - A trip may be corrected by a tenth of its counted boardings plus exits, rounded down, and by 2 if that's more.

@@ -102,8 +102,10 @@ A route has 2 to 250 stops in driving order, each with its distance from the sta
 ## The method
 1. **Repair** (src/repair.stet). Exits at the first stop and boardings at the last are removed. Where more people get off than are aboard, boardings are added at earlier stops, and where people never get off, exits are added at later ones. Both are shared in proportion to the counts. A trip is rejected if that's more than 2 corrections and more than a tenth of its counted boardings plus exits.
 2. **Scale** (src/scaling.stet). A table in which every ride is equally likely is repeatedly scaled to fit the exits, the boardings and the number who stay on at each stop. Counts can't show who rode where, so this is an estimate, in which everyone aboard is equally likely to get off.
-3. **Round** (src/rounding.stet). Each entry goes up or down to a whole number, keeping every stop's totals. An entry of 0.3 goes up three times in ten, so that no length of ride is favored when many tables are added up. The draws come from the counts, so the same counts get the same table.
+3. **Round** (src/rounding.stet). Each entry goes up or down to a whole number, keeping every stop's totals. An entry of 0.3 goes up three times in ten, so that no length of ride is favored when many tables are added up.
 4. **Let off** (src/travel.stet). Whole passengers are let off stop by stop, following the rounded table. That only changes a table that failed to fit, and it's the step that's proved to match the counts.
+
+The draws that decide each rounding come from the trip's id and counts. So the same id with the same stops and counts gets the same result, on any server, whatever was sent before it. The same counts under another id may get a different one.
 
 ## How far people rode
 A route's places are numbered from 1, and several may have the same name. A trip fits if its stops come in the route's order, so it may start late, end early or skip stops.
@@ -130,7 +132,7 @@ An average is rounded up or down, and **not always to its nearest tenth.** It's 
 
 Who rode where isn't proved. It's only tested which stops get the corrections, that scaling converges, and that rounding moves each entry by less than one rider.
 
-That rounding favors no ride is only tested on trips whose counts vary widely. **It does favor some when many trips have the same counts,** as on a short, quiet route, and that skews `TRAVEL`'s bands and pairs. REVIEWS.md has an example.
+That rounding favors no ride is only tested, both on varied trips and on many with the same counts and like ids.
 
 **The saved data** (src/state.stet):
 - A saved trip, result or route is never changed or removed.

@@ -1,8 +1,10 @@
 // All the work that's done for one trip.
+import xxh
 import ./counts { Counts, max_total }
 import ./distances { distance, least_correction }
 import ./repair { TooMuchCorrection }
 import ./travel { TravelTable }
+import ./trips { TripId }
 
 pub type Analysis = accepted(corrected: Counts, rides: TravelTable) | rejected(TooMuchCorrection)
 
@@ -35,7 +37,8 @@ pub spec fn Analysis.is_right_for(self, counted: Counts) -> Bool {
 pub type Analyzed { pub readonly counted: Counts, pub readonly found: Analysis }
   claim @found.is_right_for(@counted)
 
-pub fn analyze(counted: Counts) -> Analyzed {
+// It uses no clock, randomness or saved data, so the same id and counts always get the same result.
+pub fn analyze(id: TripId, counted: Counts) -> Analyzed uses nothing {
   require counted.boardings.sum() + counted.exits.sum() <= max_total
   claim result.counted == counted
 
@@ -47,5 +50,20 @@ pub fn analyze(counted: Counts) -> Analyzed {
     return Analyzed { counted, found: :rejected(reason) }
   }
 
-  Analyzed { counted, found: :accepted(corrected, travel.estimate(corrected)) }
+  Analyzed {
+    counted,
+    found: :accepted(corrected, travel.estimate(corrected, seed_for(id, counted))),
+  }
+}
+
+// Each trip gets draws of its own, even if many have the same counts and nearly the same id.
+// Servers have to agree on a trip's result, so neither this nor how the draws are used may change
+// lightly.
+fn seed_for(id: TripId, counted: Counts) -> u64 {
+  var seed: u64 = 0
+  for stop, boarding in counted.boardings {
+    seed = (seed *% 1_000_003 +% u64(boarding)) *% 1_000_003 +% u64(counted.exits[stop])
+  }
+
+  xxh.xxh64(id, seed)
 }

@@ -1,5 +1,4 @@
 import ./samples
-import ./trips { TripId }
 
 // Counts are small and stops are few, since that's where rounding matters most.
 type Few = Int where 0 <= it <= 4
@@ -13,7 +12,7 @@ const copy_count = 500
 // Analyzes the same counts under many ids, which differ only by a number.
 fn analyze_copies(counted: Counts, prefix: Affix, suffix: Affix) -> List<Analysis> {
   ids: List<TripId> = List.filled_by(copy_count, i => "{prefix}{i}{suffix}")
-  ids.map(_ => analyze(counted).found)
+  ids.map(id => analyze(id, counted).found)
 }
 
 // Expects each figure to be `exact` rounded up or down, and their errors to add up as those of coin

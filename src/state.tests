@@ -15,7 +15,7 @@ fn short_route(metres: Metres) -> Route {
 fn is_allowed(make_edit: fn(edit State)) -> Bool {
   var before = State {}
   _ = before.add_trip("t1", short_trip(1, 1))
-  before.finish("t1", analysis.analyze(short_trip(1, 1).counted))
+  before.finish("t1", analysis.analyze("t1", short_trip(1, 1).counted))
   before.add_route("r1", short_route(100))
 
   var after = copy before, tx = saved_state.fake_tx("", Moment.epoch())
@@ -47,6 +47,6 @@ test "a trip can't be given the analysis of other counts" {
   expect tasks.isolated(() => {
     var state = State {}
     _ = state.add_trip("t1", short_trip(1, 1))
-    state.finish("t1", analysis.analyze(short_trip(2, 2).counted))
+    state.finish("t1", analysis.analyze("t1", short_trip(2, 2).counted))
   }) fails tasks.StopReport { .. }
 }

@@ -17,21 +17,11 @@ pub spec fn rides_from(arrivals: [List<Size>], from: Int) -> Int {
   arrivals.sum(origins => origins.get(from) else 0)
 }
 
-pub fn estimate(counts: Counts) -> TravelTable {
+pub fn estimate(counts: Counts, seed: u64) -> TravelTable {
   proved require counts.is_possible() and counts.total() <= 2 * max_total
   claim result.matches(counts)
 
-  to_whole_passengers(counts, rounding.round(scaling.fit(counts), seed_for(counts)))
-}
-
-// The same counts always get the same table, while different ones are rounded independently.
-fn seed_for(counts: Counts) -> u64 {
-  var seed: u64 = 0
-  for stop, boarding in counts.boardings {
-    seed = (seed *% 1_000_003 +% u64(boarding)) *% 1_000_003 +% u64(counts.exits[stop])
-  }
-
-  seed
+  to_whole_passengers(counts, rounding.round(scaling.fit(counts), seed))
 }
 
 // Follows the bus along its route, and at each stop lets off the counted number from among those

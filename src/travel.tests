@@ -1,12 +1,12 @@
 import ./samples { DoorCount, SampleStop }
 
-fn rounding_error(counts: Counts) -> F64 {
-  arrivals = estimate(counts).arrivals
+fn rounding_error(counts: Counts, seed: u64) -> F64 {
+  arrivals = estimate(counts, seed).arrivals
   samples.largest_error(counts, arrivals.map(origins => origins.map(riders => F64(riders))))
 }
 
 test "a table that's already whole is kept" {
-  table = estimate(Counts { boardings: [8, 3, 0, 0], exits: [0, 2, 3, 6] })
+  table = estimate(Counts { boardings: [8, 3, 0, 0], exits: [0, 2, 3, 6] }, seed: 0)
   expect table.arrivals == [[], [2], [2, 1], [4, 2, 0]]
 }
 
@@ -26,11 +26,15 @@ test "in a table that isn't whole, a rider from a quiet stop isn't always left u
 }
 
 test "an empty bus has no rides" {
-  expect estimate(Counts { boardings: [0, 0], exits: [0, 0] }).arrivals == [[], [0]]
+  expect estimate(Counts { boardings: [0, 0], exits: [0, 0] }, seed: 0).arrivals == [[], [0]]
 }
 
-test "each exact entry is just rounded up or down" (first: DoorCount, stops: List<SampleStop>) {
-  expect rounding_error(samples.driven(first, stops)) < 1.0
+test "each exact entry is just rounded up or down" (
+  first: DoorCount,
+  stops: List<SampleStop>,
+  seed: u64,
+) {
+  expect rounding_error(samples.driven(first, stops), seed) < 1.0
 }
 
 test "rounding keeps the totals, so letting riders off changes nothing" (
@@ -45,7 +49,8 @@ test "rounding keeps the totals, so letting riders off changes nothing" (
 }
 
 test "rounding errors don't build up along a long trip" {
-  expect rounding_error(samples.uneven(each(0..10))) < 1.0
+  seed = each(0..10)
+  expect rounding_error(samples.uneven(seed), u64(seed)) < 1.0
 }
 
 // Fair rounding takes 0.3 up three times in ten, so its errors add up as those of coin tosses do.
@@ -55,7 +60,7 @@ test "over many trips, rounding favors no pair of stops" {
   var errors = Map<(Size, Size), F64>(), variances = Map<(Size, Size), F64>()
   for seed in 0..1000 {
     counts = samples.random_rides(seed, stop_count: 20, riders: riders)
-    arrivals = estimate(counts).arrivals
+    arrivals = estimate(counts, u64(1000 + seed)).arrivals  // not the seed that made the trip
     for to, origins in samples.exact_table(counts) {
       for from, exact in origins {
         fraction = exact - exact.floor()
@@ -82,7 +87,7 @@ test "a table that never fitted still gives whole passengers that match the coun
 // With three aboard, each has a one in three chance of being the next off, so about 34 of these 101
 // riders go just one stop.
 test "short rides aren't lost on a quiet bus" {
-  arrivals = estimate(samples.full_bus(stop_count: 100, load: 3, staying: 2)).arrivals
+  arrivals = estimate(samples.full_bus(stop_count: 100, load: 3, staying: 2), seed: 0).arrivals
   one_stop_rides = arrivals[1..].sum(origins => origins[origins.size - 1])
   expect 24 <= one_stop_rides <= 44
 }
@@ -91,7 +96,7 @@ test "short rides aren't lost on a quiet bus" {
 test "a ride that scaling puts at three people isn't given five" {
   boardings = same(14, 5) + [88, 5, 5] + same(25, 0) + [2, 83] + same(5, 0) + same(10, 2) + [33, 0]
   exits = same(17, 0) + same(33, 1) + same(9, 0) + [10, 263]
-  expect estimate(Counts { boardings, exits }).arrivals[59][14] is 2 | 3
+  expect estimate(Counts { boardings, exits }, seed: 0).arrivals[59][14] is 2 | 3
 }
 
 fn same(stops: Size, count: Size) -> List<Size> { List.filled(stops, count) }

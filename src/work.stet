@@ -38,6 +38,6 @@ pub fn analyze_trips() {
 
 fn analyze_trip(id: TripId) -> Analyzed {
   trip = store.read_state(database.state(), state => state.trip(id))
-  cores.compute(() => analysis.analyze(trip.counted))
+  cores.compute(() => analysis.analyze(id, trip.counted))
     else fail error.other("the analysis was canceled, or there was no core free for it")
 }
