@@ -133,6 +133,18 @@ fn add_missed(edit corrected: List<Size>, counted: [Size], start: Size, end: Siz
   claim is_raised(old corrected, corrected, start, end)
   claim corrected.sum() == (old corrected).sum() + missed
 
+  // **Shares.** Each stop gets its own, rounded up or down. If none counted anyone, the earliest
+  // takes them all.
+  spec whole = counted[start..end].sum()
+  claim every stop in start..end {
+    added = corrected[stop] - (old corrected)[stop]
+    if whole > 0 {
+      (added * whole - missed * counted[stop]).abs() < whole
+    } else {
+      added == if stop == start { missed } else { 0 }
+    }
+  }
+
   for added in 0..missed {
     invariant corrected.sum() == (old corrected).sum() + added
 
