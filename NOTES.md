@@ -18,6 +18,7 @@ None.
 12. PROFILE waits for every trip that I named, and counts or names each just as TRAVEL does.
 13. The same trips give the same `stop` lines in PROFILE, whatever order I name them in.
 14. The same trip under the same id always gets the same result, on any server, whatever was sent before it.
+15. Each time that missed people are added, every stop that could take them gets its share, rounded up or down. Over many trips, even with the same counts, that favors no stop.
 
 ## Other rules
 - A trip may be corrected by a tenth of its counted boardings plus exits, rounded down, and by 2 if that's more.

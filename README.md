@@ -100,7 +100,9 @@ A route has 2 to 250 stops in driving order, each with its distance from the sta
 | `ERR unknown`, `ERR too_long`, `ERR busy` | The line isn't a command, it's over 1 MiB, or the server has no room for the connection. The connection is closed |
 
 ## The method
-1. **Repair** (src/repair.stet). Exits at the first stop and boardings at the last are removed. Where more people get off than are aboard, boardings are added at earlier stops, and where people never get off, exits are added at later ones. Both are shared in proportion to the counts. A trip is rejected if that's more than 2 corrections and more than a tenth of its counted boardings plus exits.
+1. **Repair** (src/repair.stet). Exits at the first stop and boardings at the last are removed. Where more people get off than are aboard, boardings are added at earlier stops, and where people never get off, exits are added at later ones. A trip is rejected if that's more than 2 corrections and more than a tenth of its counted boardings plus exits.
+
+   Each time that missed people are added, every stop that could take them gets its share, in proportion to the boardings or exits that were counted there, rounded up or down. A share of 0.3 goes up three times in ten, so that the roundings even out over many trips. If none of those stops counted anyone, the earliest takes them. **That's a guess,** since counts can't show where someone was missed.
 2. **Scale** (src/scaling.stet). A table in which every ride is equally likely is repeatedly scaled to fit the exits, the boardings and the number who stay on at each stop. Counts can't show who rode where, so this is an estimate, in which everyone aboard is equally likely to get off.
 3. **Round** (src/rounding.stet). Each entry goes up or down to a whole number, keeping every stop's totals. An entry of 0.3 goes up three times in ten, so that no length of ride is favored when many tables are added up.
 4. **Let off** (src/travel.stet). Whole passengers are let off stop by stop, following the rounded table. That only changes a table that failed to fit, and it's the step that's proved to match the counts.
@@ -129,10 +131,11 @@ An average is rounded up or down, and **not always to its nearest tenth.** It's 
 - Corrected loads are never negative, nobody gets off before boarding, and the bus ends empty.
 - The table holds whole passengers, and matches the corrected boardings and exits at every stop, even if scaling didn't converge.
 - No smaller correction would make the counts possible, and a trip is rejected exactly when the smallest one is over the limit above.
+- When missed people are shared among some stops, each gets its proportional share, rounded up or down, or the earliest gets them all if none counted anyone (src/repair.stet).
 
-Who rode where isn't proved. It's only tested which stops get the corrections, that scaling converges, and that rounding moves each entry by less than one rider.
+Who rode where isn't proved. It's only tested that the right stops and counts are passed to that sharing, that scaling converges, and that rounding moves each entry by less than one rider.
 
-That rounding favors no ride is only tested, both on varied trips and on many with the same counts and like ids.
+That rounding favors no ride and no stop is only tested, on many trips with the same counts and like ids, and for rides on varied trips too.
 
 **The saved data** (src/state.stet):
 - A saved trip, result or route is never changed or removed.

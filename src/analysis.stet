@@ -1,4 +1,5 @@
 // All the work that's done for one trip.
+import random
 import xxh
 import ./counts { Counts, max_total }
 import ./distances { distance, least_correction }
@@ -46,14 +47,12 @@ pub fn analyze(id: TripId, counted: Counts) -> Analyzed uses nothing {
   claim terminates
   claim never panics
 
-  corrected = repair.correct(counted) catch reason {
+  var seeds = random.new(seed_for(id, counted))
+  corrected = repair.correct(counted, seeds.next()) catch reason {
     return Analyzed { counted, found: :rejected(reason) }
   }
 
-  Analyzed {
-    counted,
-    found: :accepted(corrected, travel.estimate(corrected, seed_for(id, counted))),
-  }
+  Analyzed { counted, found: :accepted(corrected, travel.estimate(corrected, seeds.next())) }
 }
 
 // Each trip gets draws of its own, even if many have the same counts and nearly the same id.

@@ -3,6 +3,7 @@
 // Counters miss people, so a correction adds the boardings and exits that must have been missed.
 // The only counts that it removes are those that nothing could explain: exits at the first stop,
 // and boardings at the last.
+import random
 import ./counts { Counts, max_total }
 import ./distances { distance, distance_before, least_correction, shortfall }
 
@@ -12,7 +13,8 @@ const always_allowed = 2  // Otherwise one missed person would reject a quiet tr
 // Both figures are numbers of boardings and exits to add or remove.
 pub data TooMuchCorrection { needed: Int, allowed: Int }
 
-pub fn correct(counted: Counts) -> Counts {
+// The seed only decides which way each stop's share of the missed people is rounded.
+pub fn correct(counted: Counts, seed: u64) -> Counts {
   proved require counted.total() <= max_total
   claim if succeeds { result.total() <= 2 * max_total }
   claim if succeeds {
@@ -32,7 +34,9 @@ pub fn correct(counted: Counts) -> Counts {
   if needed > allowed { fail TooMuchCorrection { needed, allowed } }
 
   trimmed = without_impossible_ends(counted)
-  corrected = with_missed_exits(with_missed_boardings(trimmed))
+  var rng = random.new(seed)
+  boarded = with_missed_boardings(trimmed, edit rng)
+  corrected = with_missed_exits(boarded, edit rng)
   proof trimming_lowers_shortfall(counted, trimmed, counted.boardings.size)
   proof distance_from_totals(counted, trimmed, corrected, counted.boardings.size)
   corrected
@@ -71,7 +75,7 @@ fn without_impossible_ends(take counts: Counts) -> Counts {
 }
 
 // Wherever more people get off than are aboard, adds boardings at the stops before.
-fn with_missed_boardings(counts: Counts) -> Counts {
+fn with_missed_boardings(counts: Counts, edit rng: random.Rng) -> Counts {
   proved require counts.exits[0] == 0 and counts.total() <= max_total
   claim result.exits == counts.exits
   claim every stop in 0..counts.exits.size { result.staying_at(stop) >= 0 }
@@ -88,7 +92,12 @@ fn with_missed_boardings(counts: Counts) -> Counts {
     invariant every done in 0..stop { boardings[..done].sum() >= counts.exits[..done + 1].sum() }
 
     missed = max(exiting - aboard, 0)
-    add_missed(edit boardings, counts.boardings, 0, stop, missed)
+    spec before = boardings
+    add_missed(edit boardings, counts.boardings, 0, stop, missed, edit rng)
+
+    // The later stops are untouched, so the earlier ones got all the missed boardings.
+    prove boardings[stop..] == before[stop..]
+    prove boardings[..stop].sum() == before[..stop].sum() + missed
     aboard += missed - exiting + boardings[stop]
   }
 
@@ -96,7 +105,7 @@ fn with_missed_boardings(counts: Counts) -> Counts {
 }
 
 // Wherever more people board than get off later, adds exits at the stops after.
-fn with_missed_exits(counts: Counts) -> Counts {
+fn with_missed_exits(counts: Counts, edit rng: random.Rng) -> Counts {
   proved require counts.boardings.last() == some(0) and counts.boardings.sum() <= max_total
   proved require every stop in 0..counts.exits.size { counts.staying_at(stop) >= 0 }
   claim result.boardings == counts.boardings and result.is_possible()
@@ -113,7 +122,7 @@ fn with_missed_exits(counts: Counts) -> Counts {
 
     missed = max(boarding - aboard, 0)
     spec before = exits
-    add_missed(edit exits, counts.exits, stop + 1, exits.size, missed)
+    add_missed(edit exits, counts.exits, stop + 1, exits.size, missed, edit rng)
 
     // The earlier stops are untouched, so the later ones got all the missed exits.
     prove exits[..stop + 1] == before[..stop + 1]
@@ -126,7 +135,14 @@ fn with_missed_exits(counts: Counts) -> Counts {
 
 // Shares `missed` people among the stops in `start..end`, in proportion to what was counted there,
 // since a busy door misses more people than a quiet one.
-fn add_missed(edit corrected: List<Size>, counted: [Size], start: Size, end: Size, missed: Size) {
+fn add_missed(
+  edit corrected: List<Size>,
+  counted: [Size],
+  start: Size,
+  end: Size,
+  missed: Size,
+  edit rng: random.Rng,
+) {
   proved require start <= end <= corrected.size and corrected.size == counted.size
   proved require start < end or missed == 0
   proved require corrected.sum() + missed <= max_total and counted.sum() <= max_total
@@ -139,39 +155,50 @@ fn add_missed(edit corrected: List<Size>, counted: [Size], start: Size, end: Siz
   claim every stop in start..end {
     added = corrected[stop] - (old corrected)[stop]
     if whole > 0 {
-      (added * whole - missed * counted[stop]).abs() < whole
+      is_share(added, missed, counted[stop], whole)
     } else {
       added == if stop == start { missed } else { 0 }
     }
   }
 
-  for added in 0..missed {
-    invariant corrected.sum() == (old corrected).sum() + added
+  if missed == 0 { return }
 
-    corrected[likeliest_miss(corrected, counted, start, end)] += 1
-  }
-}
-
-// Picks the stop for the next missed person by the Sainte-Laguë method, which keeps whole shares
-// proportional however many more follow. The earliest stop wins a tie.
-fn likeliest_miss(corrected: [Size], counted: [Size], start: Size, end: Size) -> Size {
-  proved require start < end <= corrected.size and corrected.size == counted.size
-  proved require corrected.sum() <= max_total and counted.sum() <= max_total
-  claim start <= result < end
-
-  var best = start
-  for stop in start + 1..end {
-    divisor = 2 * (corrected[stop] - counted[stop]) + 1
-    best_divisor = 2 * (corrected[best] - counted[best]) + 1
-    prove counted[stop] <= max_total and best_divisor.abs() <= 2 * max_total + 1
-    prove counted[best] <= max_total and divisor.abs() <= 2 * max_total + 1
-    if counted[stop] * best_divisor > counted[best] * divisor { best = stop }
+  prove counted[start..end].sum() <= counted.sum()
+  total = counted[start..end].sum()
+  if total == 0 {
+    corrected[start] += missed
+    return
   }
 
-  best
+  // Each stop passes its fraction of a person on to the next. The first starts with a random one,
+  // so every stop's is equally random, and a share of 0.3 goes up three times in ten.
+  var carry = rng.below(total)
+  spec drawn = carry
+  for stop in start..end {
+    invariant 0 <= carry < total
+    invariant is_raised(old corrected, corrected, start, stop)
+    invariant (corrected.sum() - (old corrected).sum()) * total + carry
+      == missed * counted[start..stop].sum() + drawn
+    invariant every done in start..stop {
+      is_share(corrected[done] - (old corrected)[done], missed, counted[done], total)
+    }
+
+    prove missed <= max_total and counted[stop] <= total <= max_total
+    prove missed * counted[stop] <= max_total * max_total
+    prove (missed * counted[stop] + carry) / total <= missed
+    prove corrected[stop] <= max_total + missed
+    due = missed * counted[stop] + carry
+    corrected[stop] += due / total
+    carry = due % total
+  }
 }
 
 // ## Proofs
+
+// `added` is `missed * part / whole`, rounded up or down.
+spec fn is_share(added: Int, missed: Int, part: Int, whole: Int) -> Bool {
+  (added * whole - missed * part).abs() < whole
+}
 
 // No count has gone down, and only those in `start..end` have gone up.
 spec fn is_raised(before: [Size], after: [Size], start: Int, end: Int) -> Bool {

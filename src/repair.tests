@@ -1,5 +1,5 @@
-fn corrected(boardings: List<Size>, exits: List<Size>) -> (List<Size>, List<Size>) {
-  counts = correct(Counts { boardings, exits })
+fn corrected(boardings: List<Size>, exits: List<Size>, seed: u64 = 0) -> (List<Size>, List<Size>) {
+  counts = correct(Counts { boardings, exits }, seed)
   (counts.boardings, counts.exits)
 }
 
@@ -14,6 +14,15 @@ test "missed boardings go before the shortfall, in proportion to the counts" {
 
 test "missed exits go after the bus was last empty, in proportion to the counts" {
   expect corrected([50, 44, 0, 0], [0, 50, 10, 30]) == ([50, 44, 0, 0], [0, 50, 11, 33])
+}
+
+test "whatever the seed, shares that are whole aren't rounded" (seed: u64) {
+  expect corrected([66, 0, 0, 0], [0, 10, 20, 30], seed) == ([66, 0, 0, 0], [0, 11, 22, 33])
+}
+
+test "whatever the seed, the earliest stop takes them if none counted anyone" (seed: u64) {
+  expect corrected([1, 0, 0, 0], [0, 0, 0, 0], seed) == ([1, 0, 0, 0], [0, 1, 0, 0])
+  expect corrected([0, 0, 0, 0], [0, 0, 0, 1], seed) == ([1, 0, 0, 0], [0, 0, 0, 1])
 }
 
 test "someone who boards at a stop can't explain an exit there" {
