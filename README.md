@@ -135,7 +135,7 @@ An average is rounded up or down, and **not always to its nearest tenth.** It's 
 
 Who rode where isn't proved. It's only tested that the right stops and counts are passed to that sharing, that scaling converges, and that rounding moves each entry by less than one rider.
 
-That rounding favors no ride and no stop is only tested, on many trips with the same counts and like ids, and for rides on varied trips too.
+That rounding favors no ride and no stop is only tested, on many trips with the same counts and like ids, and for rides on varied trips too. The compiler checks that the analysis reads nothing but a trip's id and counts, and it's tested that two servers get the same results.
 
 **The saved data** (src/state.stet):
 - A saved trip, result or route is never changed or removed.

@@ -11,8 +11,8 @@ import subprocess
 PORT = int(os.environ["PORT"])
 
 
-def start_server():
-    command = [os.environ["PROGRAM"], "--listen", f"127.0.0.1:{PORT}"]
+def start_server(data="data"):
+    command = [os.environ["PROGRAM"], "--listen", f"127.0.0.1:{PORT}", "--data", data]
     server = subprocess.Popen(command, stdout=subprocess.PIPE, text=True)
     assert server.stdout.readline().startswith("listening on")
     return server
