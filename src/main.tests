@@ -927,6 +927,16 @@ test "a line that isn't a command closes the connection, and the lines after it 
   })
 }
 
+test "blank lines are skipped, and the rest of the batch is run" {
+  with_server(() => {
+    batch = "\nTRIP n1 A:1:0 B:0:1\n  \t\n\r\nTRIP n2 A:2:0 B:0:2\nSUMMARY 1 n1 n2\n\n"
+    reply = write_bytes("sender", "{batch}HELLO\nTRIP n3 A:1:0 B:0:1\n", 1s)
+    expect reply.bytes() == "OK 0\nOK 0\nOK 2\ntrips 2 0\nstretch A B 3 2 2\nERR unknown\n"
+    expect reply.is_closed()
+    expect send("client", "RESULT n3") == "ERR missing n3"
+  })
+}
+
 // The sender may have been cut off partway through "B:0:30".
 test "a line that never ends isn't run" {
   with_server(() => {
