@@ -937,6 +937,63 @@ test "blank lines are skipped, and the rest of the batch is run" {
   })
 }
 
+// None of these changes a server that already has `short_trip`.
+table BatchLine | words: Str {
+  resent        | short_trip
+  clashing      | "TRIP t1 A:4:0 B:0:4"
+  malformed     | "TRIP t2 A:4:0"
+  indented      | " \tRESULT t1\r"
+  missing       | "RESULT t2"
+  summary       | "SUMMARY 1 t1"
+  not_a_command | "HELLO"
+}
+
+table Space       | character: Str {
+  space           | " "
+  tab             | "\t"
+  carriage_return | "\r"
+}
+
+type Batch = List<BatchEntry> where it.size <= 12
+type BatchEntry = request(BatchLine) | blank(List<Space>)
+
+test "blank lines in a batch change none of its replies" (batch: Batch) {
+  var plain = "", padded = ""
+  for entry in batch {
+    match entry {
+      :request(line) => {
+        plain.add("{line.words}\n")
+        padded.add("{line.words}\n")
+      }
+      :blank(spaces) => padded.add("{spaces.map(space => space.character).join("")}\n")
+    }
+  }
+
+  with_server(() => {
+    save([short_trip])
+    wanted = write_bytes("plain", plain, 1s)
+    reply = write_bytes("padded", padded, 1s)
+    expect reply.bytes() == wanted.bytes() and reply.is_closed() == wanted.is_closed()
+  })
+}
+
+test "a blank line doesn't start the minute in which a request has to arrive" {
+  with_server(() => {
+    if each(false, true) { expect send("client", "RESULT t1") == "ERR missing t1" }
+    expect write_bytes("client", each("\n", " \r\n"), 1s).bytes() == ""
+    wait(4m)
+    expect write_bytes("client", "RESULT ", 30s).bytes() == ""
+    expect send("client", "t1") == "ERR missing t1"
+  })
+}
+
+test "a line of any other white space isn't blank" {
+  with_server(() => {
+    reply = write_bytes("client", " {each("\u{c}", "\u{b}", "\u{0}", "\u{a0}", "\u{feff}")}\n", 1s)
+    expect reply.bytes() == "ERR unknown\n" and reply.is_closed()
+  })
+}
+
 // The sender may have been cut off partway through "B:0:30".
 test "a line that never ends isn't run" {
   with_server(() => {
