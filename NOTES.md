@@ -19,6 +19,7 @@ None.
 13. The same trips give the same `stop` lines in PROFILE, whatever order I name them in.
 14. The same trip under the same id always gets the same result, on any server, whatever was sent before it.
 15. Each time that missed people are added, every stop that could take them gets its share, rounded up or down. Over many trips, even with the same counts, that favors no stop.
+16. Blank lines in a batch change none of its replies.
 
 ## Other rules
 - A trip may be corrected by a tenth of its counted boardings plus exits, rounded down, and by 2 if that's more.
@@ -36,5 +37,5 @@ None.
 - Each of a trip's stops needs a later place on the route than the one before, even if nobody used it. So a trip that goes round a loop twice only fits a route that does too.
 - Equally busy stretches are listed by their stops' names.
 - A connection is closed after five idle minutes, or if a request takes over a minute to arrive.
-- A blank line isn't a command, so it closes the connection.
-- A connection whose first line looks like HTTP, as `SUMMARY 1 HTTP/1.1` does, is closed with no reply.
+- A blank line keeps a connection from being idle, and like any line it's refused if it's over 1 MiB.
+- A connection whose first line looks like HTTP, as `SUMMARY 1 HTTP/1.1` does, is closed with no reply. That's to stop web pages, which can't send a blank line first, so after one it's read like any later line.

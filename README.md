@@ -69,7 +69,7 @@ For the average trip, `PROFILE r1 am1 am2 am3` gets:
     rejected am3 17 2
 
 ## The protocol
-A request is one line of words, and isn't run or answered until its newline arrives. The reply is `OK n` followed by n lines, or one `ERR` line. A connection's requests are answered in order, so use another connection for work that shouldn't wait.
+A request is one line of words, and isn't run or answered until its newline arrives. The reply is `OK n` followed by n lines, or one `ERR` line. A line that's empty, or has only spaces, tabs or carriage returns, is skipped with no reply. A connection's requests are answered in order, so use another connection for work that shouldn't wait.
 
 You can send up to 16 MiB of requests before you read any reply, or less while the server's memory is short. For more, read as you send. A client that leaves the server waiting to send for a minute is disconnected.
 
@@ -97,7 +97,7 @@ A route has 2 to 250 stops in driving order, each with its distance from the sta
 | `ERR running id` | That trip is unfinished after a wait of five minutes, or as the server shuts down. Ask again |
 | `ERR too_many_stretches` | The trips cover more than 10,000 different stretches |
 | `ERR down` | The store is full, failing or damaged, or a shutdown interrupted the request. A trip or a route may or may not have been saved, so send it again |
-| `ERR unknown`, `ERR too_long`, `ERR busy` | The line isn't a command, it's over 1 MiB, or the server has no room for the connection. The connection is closed |
+| `ERR unknown`, `ERR too_long`, `ERR busy` | The line is neither blank nor a command, it's over 1 MiB, or the server has no room for the connection. The connection is closed |
 
 ## The method
 1. **Repair** (src/repair.stet). Exits at the first stop and boardings at the last are removed. Where more people get off than are aboard, boardings are added at earlier stops, and where people never get off, exits are added at later ones. A trip is rejected if that's more than 2 corrections and more than a tenth of its counted boardings plus exits.

@@ -16,6 +16,9 @@ pub type Request =
   | travel(route_name: RouteName, top: Size, band: Size, ids: List<TripId>)
   | profile(route_name: RouteName, ids: List<TripId>)
 
+// A blank line isn't a request, and gets no reply.
+pub fn is_blank(line: [u8]) -> Bool { line.all(c => c is ' ' | '\t' | '\r') }
+
 pub fn parse(line: [u8]) -> Request {
   // Any trip that gets past this is one that the analysis is proved to finish.
   claim if succeeds and result is :trip(_, trip) { trip.counted.total() <= max_total }

@@ -1,6 +1,7 @@
 // Handles one connection: it reads each line, carries it out, and sends the reply.
 import error
 import net
+import tasks
 import server/listener
 import server/rules
 import server/store
@@ -36,6 +37,12 @@ pub fn handle_connection(edit connection: listener.Connection) {
   loop {
     connection.mark_idle()  // A shutdown doesn't wait for a connection that is between requests.
     line = connection.read_line(max_line_size)
+    if protocol.is_blank(line) {
+      // There's no reply to wait for, so a flood of these would otherwise hold up other clients.
+      if not tasks.yield_now() { return }
+      continue
+    }
+
     reply = respond(edit connection, line) catch e {
       match e {
         // The client may be speaking another protocol, so its later lines mustn't run as commands.
