@@ -88,13 +88,13 @@ def test_longest_travel_request():
 
 
 def test_longest_profile_request():
-    """It uses the trips of the longest TRAVEL, which are a hundred copies each of the first 100."""
+    """It uses the trips of the longest TRAVEL."""
     client = Client()
     boardings, exits = collections.Counter(), collections.Counter()
-    for trip_id in MONTH_IDS[:100]:
+    for trip_id in MONTH_IDS:
         for at, row in enumerate(map(str.split, client.call(f"RESULT {trip_id}")[1:41])):
-            boardings[at] += 100 * int(row[3])
-            exits[at] += 100 * int(row[4])
+            boardings[at] += int(row[3])
+            exits[at] += int(row[4])
 
     started = time.monotonic()
     profile = client.call(f"PROFILE month {' '.join(MONTH_IDS)}")
