@@ -164,4 +164,4 @@ These are proved in two parts: fitting one saved trip, and adding up and printin
 **The rest is only tested:**
 - Reading a request's words, passing them to the proved code, sending the reply, and `ERR` lines.
 - That each confirmed trip and route is on disk, and each confirmed trip's analysis is run and saved, even after a crash, a power failure or a full disk.
-- How long anything takes, that one address's backlog doesn't hold up another's trip, and that a large `TRAVEL` or `PROFILE` doesn't hold up other calls.
+- How long anything takes, that one address's backlog doesn't hold up another's trip, and that a large `TRAVEL` or `PROFILE` doesn't hold up other calls. It's proved only that those two give way after each trip that they add up.

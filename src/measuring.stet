@@ -14,13 +14,22 @@ pub fn measure(route: Route, ids: [TripId]) -> Tally {
     result.route == route and result.members.map(member => member.id) == ids
   }
 
+  claim before Tally.add(so_far, _, _) { give_way.calls.size == so_far.members.size }
+
   var totals = Tally(route)
   for id in ids {
     totals.add(id, store.read_state(database.state(), state => state.standing(id, route)))
-
-    // With `yield_now`, 200 of these at once kept a new client waiting until they were done.
-    if tasks.sleep(0s) is not :woke { fail error.other("the request was canceled") }
+    give_way()
   }
 
   totals
+}
+
+// Lets other tasks run, every time. With `yield_now`, 200 TRAVELs at once kept a new client waiting
+// until they were done, and a simulation can't tell the two apart.
+fn give_way() {
+  claim tasks.Tasks.sleep called
+  claim never uses tasks except [tasks.sleep]
+
+  if tasks.sleep(0s) is not :woke { fail error.other("the request was canceled") }
 }

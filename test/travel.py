@@ -102,8 +102,8 @@ def test_longest_profile_request():
     check_profile(profile, [f"{stop:064}" for stop in range(40)], 10_000, boardings, exits)
 
 
-def check_nobody_is_held_up(command, ids, client_count, may_finish_first=0):
-    """A new client from the same address is served while the large calls are still running."""
+def check_nobody_is_held_up(command, ids, client_count):
+    """A new client from the same address is served before any of the large calls is answered."""
     heavy = []
     for _ in range(client_count):
         heavy.append(Client())
@@ -113,7 +113,7 @@ def check_nobody_is_held_up(command, ids, client_count, may_finish_first=0):
     assert client.call(trip_request(trip_id, [1, 0], [0, 1])) == []
     assert client.call(f"TRAVEL long 1 1 {trip_id}")[1] == "total 1 100 100"
     answered = select.select([client.socket for client in heavy], [], [], 0)[0]
-    assert len(answered) <= may_finish_first, f"{len(answered)} of {client_count} finished first"
+    assert answered == [], f"{len(answered)} of {client_count} finished first"
 
     for client in heavy:
         assert client.reply()[0] == f"trips {len(ids)} 0 0"
@@ -127,10 +127,6 @@ def test_large_calls_hold_up_nobody():
 
     check_nobody_is_held_up("TRAVEL long 50000 1", ids + MONTH_IDS[:9_700], 4)
     check_nobody_is_held_up("PROFILE long", ids + MONTH_IDS[:9_700], 5)
-
-    # Each of these is only about 50 ms of work, and tasks don't get equal turns, so a few may run
-    # ahead and finish. If they don't give way after every trip, about 85 finish first.
-    check_nobody_is_held_up("TRAVEL long 50000 1", ids[:100], 100, may_finish_first=25)
 
 
 def main():
