@@ -84,6 +84,8 @@ You can send up to 16 MiB of requests before you read any reply, or less while t
 
 `load` is how many are aboard as the bus leaves. `passes` is how many times a bus drove the stretch, and `peak` is the most that one carried on it.
 
+`SUMMARY` has no route to go by, so a stretch is from one stop that a trip lists to the next that it lists. **If some trips skip stops, a quieter stretch can come first, with no warning.** A trip that goes from A straight to C adds its riders to A–C, and none to A–B or B–C. To get round that, send a stop that was passed with counts of 0, as in `B:0:0`, or read `PROFILE`'s loads.
+
 Ids, route names and stop names are 1 to 64 printable ASCII characters, with no spaces. A trip has 2 to 250 stops, and its counts are from 0 to 999. A summary names 1 to 10,000 trips, and `top` is from 1 to 10,000.
 
 A route has 2 to 250 stops in driving order, each with its distance from the start in whole metres. The first is 0, each is greater than the one before, and none is over 1,000,000. A route may have the same name as a trip. `TRAVEL` and `PROFILE` name 1 to 10,000 trips. `TRAVEL`'s `top` is from 1 to 50,000, and its `band` is from 1 to 1,000,000 metres.
@@ -111,6 +113,8 @@ The draws that decide each rounding come from the trip's id and counts. So the s
 
 ## How far people rode
 A route's places are numbered from 1, and several may have the same name. A trip fits if its stops come in the route's order, so it may start late, end early or skip stops.
+
+**Doors that open twice at a stop put a trip off the route,** if each opening is sent as a stop, since names can't tell a second opening from a second visit. The trip is accepted, but `TRAVEL` and `PROFILE` leave it out, or on a loop may take it for a second visit. So add the openings together before sending, as `B:3:1` for `B:1:1 B:2:0`.
 
 If a trip fits in several ways, as it can on a loop, `TRAVEL` takes the one with the shortest distance from its first stop to its last, and of those, the one that puts each stop earliest (src/fitting.stet). **That's a guess,** since the stops' names can't show which way the bus really went.
 

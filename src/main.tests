@@ -178,6 +178,19 @@ test "a summary ranks the stretches of just the trips that it names, and names t
   })
 }
 
+test "a trip that skips a stop has a stretch of its own, unless it sends that stop with no counts" {
+  with_server(() => {
+    save(["TRIP k1 A:10:0 B:0:2 C:5:8 D:0:5", "TRIP k2 A:10:0 C:7:10 D:0:7"])
+    save(["TRIP k3 A:10:0 B:0:0 C:7:10 D:0:7"])
+    expect send("client", "SUMMARY 1 k1 k2") == "OK 2\ntrips 2 0\nstretch C D 12 2 7"
+    expect send("client", "SUMMARY 1 k1 k3") == "OK 2\ntrips 2 0\nstretch A B 20 2 10"
+
+    save([even_route])
+    expect send("client", "PROFILE r k1 k2")
+      .contains("stop 1 A 10.0 0.0 10.0\nstop 2 B 0.0 1.0 9.0")
+  })
+}
+
 test "summaries wait for their own running trips, and hold up nobody else" {
   with_server(() => {
     expect send("client", short_trip) == "OK 0"
@@ -224,6 +237,7 @@ test "when clients send and summarize overlapping trips at once, each trip count
 // ## Routes
 
 const short_route = "ROUTE r1 A:0 B:100"
+const even_route = "ROUTE r A:0 B:1000 C:2000 D:3000"
 
 test "a confirmed route can be sent again, but not replaced, even after a power failure" {
   with_server(() => {
@@ -514,6 +528,14 @@ test "a profile has no stops if no trip was counted" {
   })
 }
 
+test "a stop that's sent twice in a row is off the route, unless its counts are added together" {
+  with_server(() => {
+    save([even_route, "TRIP m A:5:0 B:1:1 B:2:0 C:0:7", "TRIP added A:5:0 B:3:1 C:0:7"])
+    expect send("client", "PROFILE r m") == "OK 2\ntrips 0 0 1\noff_route m"
+    expect send("client", "PROFILE r added").starts_with("OK 5\ntrips 1 0 0\n")
+  })
+}
+
 test "PROFILE is refused as TRAVEL is, and the connection stays open" {
   with_town(() => {
     expect send("client", "PROFILE") == "ERR bad route"
@@ -563,8 +585,6 @@ test "when clients send and profile overlapping trips at once, each trip counts 
 }
 
 // ## Many trips with the same counts
-
-const even_route = "ROUTE r A:0 B:1000 C:2000 D:3000"
 
 fn numbered(prefix: Str) -> List<Text> { List.filled_by(1000, i => "{prefix}{i}") }
 
