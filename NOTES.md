@@ -17,7 +17,7 @@ None.
 11. Each `boardings` and `exits` that PROFILE shows is less than 0.1 from the exact average, and `load` is the boardings shown so far less the exits shown so far.
 12. PROFILE waits for every trip that I named, and counts or names each just as TRAVEL does.
 13. The same trips give the same `stop` lines in PROFILE, whatever order I name them in.
-14. The same trip under the same id always gets the same result, on any server, whatever was sent before it.
+14. The same trip under the same id always gets the same result, on any server, whatever was sent before it. A result that an older version saved stays as it was.
 15. Each time that missed people are added, every stop that could take them gets its share, rounded up or down. Over many trips, even with the same counts, that favors no stop.
 16. Blank lines in a batch change none of its replies.
 
@@ -25,7 +25,7 @@ None.
 - A trip may be corrected by a tenth of its counted boardings plus exits, rounded down, and by 2 if that's more.
 - A stretch is the ride from one stop to the next, in one direction. A summary ranks it by its riders, added up over the summary's trips.
 - A table is fair when added to others, rather than the likeliest for its own trip, so one quiet trip's table can list an unlikely ride.
-- Results that were saved before src/rounding.stet existed are kept, since a result never changes. They have too few short rides, in RESULT and in TRAVEL's bands and pairs, though their stops, summaries, profiles and TRAVEL's totals are right. Sending the counts under a new id gives a fair table.
+- Results that were saved before src/rounding.stet existed are kept, since a result never changes. They have too few short rides, in RESULT and in TRAVEL's bands and pairs, as well as the two faults that README.md gives for older results. Sending the counts under a new id gives a fair table.
 - SUMMARY, TRAVEL and PROFILE don't wait for a trip or a route that nobody has sent yet. They're refused at once, since a typing mistake would otherwise look like a slow trip.
 - Addresses take turns to have their trips analyzed, and connections don't. So a trip can wait behind a backlog from its own address, even on another connection.
 - There are no accounts, so anyone who can reach the address may send and read any trip, and send and use any route.

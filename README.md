@@ -111,6 +111,8 @@ A route has 2 to 250 stops in driving order, each with its distance from the sta
 
 The draws that decide each rounding come from the trip's id and counts. So the same id with the same stops and counts gets the same result, on any server, whatever was sent before it. The same counts under another id may get a different one.
 
+**Results that were saved before the draws came from the id keep two faults,** since a saved result never changes. Trips with the same counts all got the same table, so `TRAVEL` can favor some pairs and lose others. And corrections piled up at the busiest stop, or the earliest in a tie, which skews the stops' counts and loads, and the distances. No reply marks those results. Sending the counts under a new id mends them.
+
 ## How far people rode
 A route's places are numbered from 1, and several may have the same name. A trip fits if its stops come in the route's order, so it may start late, end early or skip stops.
 
