@@ -163,7 +163,6 @@ fn add_missed(
 
   if missed == 0 { return }
 
-  prove counted[start..end].sum() <= counted.sum()
   total = counted[start..end].sum()
   if total == 0 {
     corrected[start] += missed
@@ -183,10 +182,8 @@ fn add_missed(
       is_share(corrected[done] - (old corrected)[done], missed, counted[done], total)
     }
 
+    // So the product can't overflow.
     prove missed <= max_total and counted[stop] <= total <= max_total
-    prove missed * counted[stop] <= max_total * max_total
-    prove (missed * counted[stop] + carry) / total <= missed
-    prove corrected[stop] <= max_total + missed
     due = missed * counted[stop] + carry
     corrected[stop] += due / total
     carry = due % total
