@@ -112,3 +112,16 @@ test "over many trips with the same counts and like ids, corrections favor no st
     expect_fair_rounding(copies.map(it => it.exits[stop] - counted.exits[stop]), off[stop])
   }
 }
+
+// These were copied from a run. If they change, servers of different versions will disagree.
+test "each id keeps its draws from one version to the next" {
+  missed = Counts { boardings: [10, 0, 0, 0], exits: [0, 3, 3, 3] }
+  quiet = Counts { boardings: [1, 1, 0, 0], exits: [0, 0, 1, 1] }
+  for i, stop in [1, 2, 1, 1, 1, 1, 2, 1, 3, 1, 2, 3] {
+    expect analyze("e{i}", missed).found is :accepted(corrected, _) and corrected.exits[stop] == 4
+  }
+
+  for i, riders in [1, 1, 1, 0, 1, 1, 0, 0, 0, 1, 1, 1] {
+    expect analyze("q{i}", quiet).found is :accepted(_, rides) and rides.arrivals[2][0] == riders
+  }
+}
