@@ -1,7 +1,7 @@
 # Notes
 
 ## Open questions about the spec
-None.
+- **When a trip falls short at several stops, should each shortfall be shared afresh?** The ticket says "each time", so it is. But the first stops then get a share of every one, which raises the loads. 1,000 trips of `A:9:0 B:9:10 C:9:10 D:0:10` average boardings of 10.8, 9.9 and 9.3, where the old method gave 10 at each. The gap grows with the number of shortfalls, and missed exits lean to the last stops in the same way. Taking account of what each stop has already been given would avoid that, but it's a different rule.
 
 ## Rules that must always hold
 1. A corrected bus never carries fewer than nobody, and it ends its trip empty. That goes for the average trip that PROFILE shows, too.

@@ -104,7 +104,7 @@ A route has 2 to 250 stops in driving order, each with its distance from the sta
 ## The method
 1. **Repair** (src/repair.stet). Exits at the first stop and boardings at the last are removed. Where more people get off than are aboard, boardings are added at earlier stops, and where people never get off, exits are added at later ones. A trip is rejected if that's more than 2 corrections and more than a tenth of its counted boardings plus exits.
 
-   Each time that missed people are added, every stop that could take them gets its share, in proportion to the boardings or exits that were counted there, rounded up or down. A share of 0.3 goes up three times in ten, so that the roundings even out over many trips. If none of those stops counted anyone, the earliest takes them. **That's a guess,** since counts can't show where someone was missed.
+   Each time that missed people are added, every stop that could take them gets its share, in proportion to the boardings or exits that were counted there, rounded up or down. A share of 0.3 goes up three times in ten, so that the roundings even out over many trips. If none of those stops counted anyone, the earliest takes them. **That's a guess,** since counts can't show where someone was missed. If a trip falls short at many stops, its first stops get a share of every missed boarding, and its last stops of every missed exit, which raises the loads between.
 2. **Scale** (src/scaling.stet). A table in which every ride is equally likely is repeatedly scaled to fit the exits, the boardings and the number who stay on at each stop. Counts can't show who rode where, so this is an estimate, in which everyone aboard is equally likely to get off.
 3. **Round** (src/rounding.stet). Each entry goes up or down to a whole number, keeping every stop's totals. An entry of 0.3 goes up three times in ten, so that no length of ride is favored when many tables are added up.
 4. **Let off** (src/travel.stet). Whole passengers are let off stop by stop, following the rounded table. That only changes a table that failed to fit, and it's the step that's proved to match the counts.
