@@ -5,7 +5,9 @@ A TCP server that repairs bus door counts and estimates how many people rode bet
     stet build
     tmp/main --listen 127.0.0.1:7000 --data data
 
-There's no sign-in, so listen on an address that only your analysts can reach.
+There's no sign-in, so listen on an address that only your analysts can reach. Anyone who can reach it may send, read and use any trip or route.
+
+Trips and routes are kept for good, so revised counts need a new id, and a revised route needs a new name. **A `TRIP` whose id was forgotten can be accepted,** with its first stop as its id.
 
 ## An example
 Send these lines to the port:
@@ -82,7 +84,7 @@ You can send up to 16 MiB of requests before you read any reply, or less while t
 | `TRAVEL route top band id …` | `trips counted rejected off_route` and `total riders metres mean`. Then `band from to riders` for each band that has riders, shortest first, and `pair from_place to_place from_name to_name riders length` for each of the `top` pairs of places with most riders. Then `rejected id needed allowed` for each rejected trip, and `off_route id` for each accepted one that doesn't fit |
 | `PROFILE route id …` | `trips counted rejected off_route`. Then, if any trip was counted, `stop place name boardings exits load` for every place on the route, in driving order. Then the `rejected` and `off_route` lines, as for `TRAVEL` |
 
-`load` is how many are aboard as the bus leaves. `passes` is how many times a bus drove the stretch, and `peak` is the most that one carried on it.
+`allowed` is a tenth of the counted boardings plus exits, rounded down, or 2 if that's more. A stretch goes in one direction, and is ranked by its riders, added up over the summary's trips. `load` is how many are aboard as the bus leaves. `passes` is how many times a bus drove the stretch, and `peak` is the most that one carried on it.
 
 `SUMMARY` has no route to go by, so a stretch is from one stop that a trip lists to the next that it lists. **If some trips skip stops, a quieter stretch can come first, with no warning.** A trip that goes from A straight to C adds its riders to A–C, and none to A–B or B–C. To get round that, send a stop that was passed with counts of 0, as in `B:0:0`, or read `PROFILE`'s loads.
 
@@ -99,26 +101,26 @@ A route has 2 to 250 stops in driving order, each with its distance from the sta
 | `ERR running id` | That trip is unfinished after a wait of five minutes, or as the server shuts down. Ask again |
 | `ERR too_many_stretches` | The trips cover more than 10,000 different stretches |
 | `ERR down` | The store is full, failing or damaged, or a shutdown interrupted the request. A trip or a route may or may not have been saved, so send it again |
-| `ERR unknown`, `ERR too_long`, `ERR busy` | The line is neither blank nor a command, it's over 1 MiB, or the server has no room for the connection. The connection is closed |
+| `ERR unknown`, `ERR too_long`, `ERR busy` | The line is neither blank nor a command, it's over 1 MiB even if blank, or the server has no room for the connection. The connection is closed |
 
 ## The method
 1. **Repair** (src/repair.stet). Exits at the first stop and boardings at the last are removed. Where more people get off than are aboard, boardings are added at earlier stops, and where people never get off, exits are added at later ones. A trip is rejected if that's more than 2 corrections and more than a tenth of its counted boardings plus exits.
 
-   Each time that missed people are added, every stop that could take them gets its share, in proportion to the boardings or exits that were counted there, rounded up or down. A share of 0.3 goes up three times in ten, so that the roundings even out over many trips. If none of those stops counted anyone, the earliest takes them. **That's a guess,** since counts can't show where someone was missed. If a trip falls short at many stops, its first stops get a share of every missed boarding, and its last stops of every missed exit, which raises the loads between.
+   Each time that missed people are added, every stop that could take them gets its share, in proportion to the boardings or exits that were counted there, rounded up or down. A share of 0.3 goes up three times in ten, so that the roundings even out over many trips. If none of those stops counted anyone, the earliest takes them. **That's a guess,** since counts can't show where someone was missed. If a trip falls short at many stops, its first stops get a share of every missed boarding, and its last stops of every missed exit, which raises the loads between. That's because each shortfall is shared afresh, and it's worst on long routes with short rides. On simulated trips of 80 stops and 200 riders, who rode about four stops each, missing a tenth of the boardings made `metres` 21% too high.
 2. **Scale** (src/scaling.stet). A table in which every ride is equally likely is repeatedly scaled to fit the exits, the boardings and the number who stay on at each stop. Counts can't show who rode where, so this is an estimate, in which everyone aboard is equally likely to get off.
-3. **Round** (src/rounding.stet). Each entry goes up or down to a whole number, keeping every stop's totals. An entry of 0.3 goes up three times in ten, so that no length of ride is favored when many tables are added up.
+3. **Round** (src/rounding.stet). Each entry goes up or down to a whole number, keeping every stop's totals. An entry of 0.3 goes up three times in ten, so that no length of ride is favored when many tables are added up. So one quiet trip's table can list an unlikely ride.
 4. **Let off** (src/travel.stet). Whole passengers are let off stop by stop, following the rounded table. That only changes a table that failed to fit, and it's the step that's proved to match the counts.
 
 The draws that decide each rounding come from the trip's id and counts. So the same id with the same stops and counts gets the same result, on any server, whatever was sent before it. The same counts under another id may get a different one.
 
-**Results that were saved before the draws came from the id keep two faults,** since a saved result never changes. Trips with the same counts all got the same table, so `TRAVEL` can favor some pairs and lose others. And corrections piled up at the busiest stop, or the earliest in a tie, which skews the stops' counts and loads, and the distances. No reply marks those results. Sending the counts under a new id mends them.
+**Results that were saved before the draws came from the id keep two faults,** since a saved result never changes. Trips with the same counts all got the same table, so `TRAVEL` can favor some pairs and lose others. And corrections piled up at the busiest stop, or the earliest in a tie, which skews the stops' counts and loads, and the distances. Results from before src/rounding.stet existed also have too few short rides, in `RESULT` and in `TRAVEL`'s bands and pairs. No reply marks those results. Sending the counts under a new id mends them.
 
 ## How far people rode
 A route's places are numbered from 1, and several may have the same name. A trip fits if its stops come in the route's order, so it may start late, end early or skip stops.
 
 **Doors that open twice at a stop put a trip off the route,** if each opening is sent as a stop, since names can't tell a second opening from a second visit. The trip is accepted, but `TRAVEL` and `PROFILE` leave it out, or on a loop may take it for a second visit. So add the openings together before sending, as `B:3:1` for `B:1:1 B:2:0`.
 
-If a trip fits in several ways, as it can on a loop, `TRAVEL` takes the one with the shortest distance from its first stop to its last, and of those, the one that puts each stop earliest (src/fitting.stet). **That's a guess,** since the stops' names can't show which way the bus really went.
+If a trip fits in several ways, as it can on a loop, `TRAVEL` takes the one with the shortest distance from its first stop to its last, and of those, the one that puts each stop earliest (src/fitting.stet). **That's a guess,** since the stops' names can't show which way the bus really went, and no reply marks it.
 
 Only accepted trips that fit are counted, with exactly the rides that `RESULT` lists. A rejected trip is only rejected, whether or not it fits. A ride's length is the distance between its two places. `metres` adds up every rider's ride, and `mean` is metres per rider, to the nearest whole number with halves up, or 0 with no riders. Bands start at 0 and are `band` wide, and include `from` but not `to`. Equally busy pairs go by `from_place` and then `to_place`, and pairs with no riders are left out.
 
