@@ -6,39 +6,13 @@ import server/scenarios {
   checkpoint, close, host, power_loss, send_sigterm, set_disk_fault, start, wait, write_bytes,
   write_bytes_until,
 }
+import ./scenes/helpers {
+  even_route, loop_route, loop_trip, numbered, receive, results, save, save_copies, send,
+  send_stalled_trip, short_result, short_route, short_trip, town_route, town_trip, with_server,
+  with_town,
+}
 
 with scenarios
-
-fn with_server(scenario: fn()) {
-  scenarios.run(main, settings: ["--listen", "127.0.0.1:8090"], scenario)
-}
-
-// Sends a request on the named connection, which stays open. Returns the reply, which is empty if
-// there wasn't one.
-fn send(connection: Str, request: Str) -> Text {
-  write_bytes(connection, "{request}\n", 10s).bytes().utf8_lossy().trim_end()
-}
-
-fn receive(connection: Str, timeout: Duration) -> Text {
-  write_bytes(connection, "", timeout).bytes().utf8_lossy().trim_end()
-}
-
-// Sends a trip that keeps running until the disk is set to `:ok`. Computing takes no time in these
-// tests, so this fills the disk after the trip is saved, and before its result can be.
-fn send_stalled_trip(request: Str) {
-  set_disk_fault(:slow(1s))
-  (reply, _) = tasks.all(
-    () => send("stalled", request),
-    () => {
-      wait(500ms)
-      set_disk_fault(:full)
-    },
-  )
-  expect reply == "OK 0"
-}
-
-const short_trip = "TRIP t1 A:3:0 B:0:2"
-const short_result = "OK 4\naccepted t1 1\nstop 1 A 3 0 3\nstop 2 B 0 3 0\nride 1 2 3"
 
 // ## Sending trips
 
@@ -236,9 +210,6 @@ test "when clients send and summarize overlapping trips at once, each trip count
 
 // ## Routes
 
-const short_route = "ROUTE r1 A:0 B:100"
-const even_route = "ROUTE r A:0 B:1000 C:2000 D:3000"
-
 test "a confirmed route can be sent again, but not replaced, even after a power failure" {
   with_server(() => {
     expect send("before", short_route) == "OK 0"
@@ -280,15 +251,6 @@ test "whatever fails, a confirmed route is kept, and an unconfirmed one can be s
 
 // ## Travel
 
-const town_route = "ROUTE r1 Depot:0 Mill:400 Market:1000 Park:2500"
-const town_trip = "TRIP h1 Depot:8:0 Mill:3:2 Market:0:3 Park:0:6"
-const loop_route = "ROUTE h6 Depot:0 Mill:400 de:08:1:1400 Mill:2400 Depot:2801"
-const loop_trip = "TRIP h8 Depot:2:0 Mill:1:2 Depot:0:1"
-
-fn save(requests: [Str]) {
-  for request in requests { expect send("client", request) == "OK 0" }
-}
-
 test "TRAVEL has the totals, bands and busiest pairs, and has them again after a power failure" {
   reply = """
     OK 8
@@ -314,9 +276,7 @@ test "TRAVEL has the totals, bands and busiest pairs, and has them again after a
 }
 
 test "TRAVEL counts each trip once, or names it once as rejected or off the route" {
-  with_server(() => {
-    save([town_route, town_trip, "TRIP h2 Depot:2:0 Park:0:3", "TRIP h3 Mill:1:0 Market:0:1"])
-    save(["TRIP h4 Park:4:0 Depot:0:4", "TRIP h5 Mill:0:0 Depot:0:9"])
+  with_town(() => {
     expect send("client", "TRAVEL r1 1 500 h4 h1 h2 h5 h3 h2 h4") == """
       OK 10
       trips 3 1 1
@@ -363,16 +323,15 @@ test "a stop that could be at either of two places is put at the earlier" {
 }
 
 test "an empty trip is counted, and its mean is 0" {
-  with_server(() => {
-    save([town_route, loop_trip, "TRIP h9 Mill:0:0 Park:0:0"])
+  with_town(() => {
+    save([loop_trip])
     expect send("client", "TRAVEL r1 5 1000 h9 h8")
       == "OK 3\ntrips 1 0 1\ntotal 0 0 0\noff_route h8"
   })
 }
 
 test "malformed words are refused first, then an unknown route, and then an unknown trip" {
-  with_server(() => {
-    save([town_route, town_trip])
+  with_town(() => {
     expect send("client", "ROUTE") == "ERR bad route"
     expect send("client", "ROUTE r2 A:0") == "ERR bad stop_count"
     for stops in ["A:5 B:9", "A:0 B:9 C:9", "A:0 B:1000001"] {
@@ -427,14 +386,6 @@ test "when clients send and measure overlapping trips at once, each trip counts 
 }
 
 // ## Profiles
-
-fn with_town(scenario: fn()) {
-  with_server(() => {
-    save([town_route, town_trip, "TRIP h2 Depot:2:0 Park:0:3", "TRIP h3 Mill:1:0 Market:0:1"])
-    save(["TRIP h4 Park:4:0 Depot:0:4", "TRIP h5 Mill:0:0 Depot:0:9", "TRIP h9 Mill:0:0 Park:0:0"])
-    scenario()
-  })
-}
 
 test "one trip's profile is its own counts" {
   with_town(() => {
@@ -585,24 +536,6 @@ test "when clients send and profile overlapping trips at once, each trip counts 
 }
 
 // ## Many trips with the same counts
-
-fn numbered(prefix: Str) -> List<Text> { List.filled_by(1000, i => "{prefix}{i}") }
-
-fn save_copies(ids: [Text], stops: Str) {
-  requests = ids.map(id => "TRIP {id} {stops}\n").join("")
-  wanted = "OK 0\n".repeat(ids.size)
-  expect write_bytes_until("client", requests, 1m, reply => reply.bytes().size >= wanted.size)
-      .bytes()
-    == wanted
-}
-
-// Returns each trip's reply to RESULT, without its first word.
-fn results(ids: [Text]) -> List<Text> {
-  requests = ids.map(id => "RESULT {id}\n").join("")
-  replies = write_bytes("client", requests, 1m).bytes().utf8_lossy()
-  expect replies.count("OK ") == ids.size
-  replies.split_text("OK ").list()[1..].map(reply => "{reply}")
-}
 
 // Returns the number in the word at this index, on the one line that starts with `prefix`.
 fn figure(reply: Str, prefix: Str, index: Size) -> F64 {
