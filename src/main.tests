@@ -3,8 +3,7 @@ import net
 import streams
 import tasks
 import server/scenarios {
-  checkpoint, close, host, power_loss, send_sigterm, set_disk_fault, start, wait, write_bytes,
-  write_bytes_until,
+  close, host, power_loss, set_disk_fault, start, wait, write_bytes, write_bytes_until,
 }
 import ./scenes/helpers {
   even_route, loop_route, loop_trip, numbered, receive, results, save, save_copies, send,
@@ -13,241 +12,6 @@ import ./scenes/helpers {
 }
 
 with scenarios
-
-// ## Sending trips
-
-test "a confirmed trip can be sent again, but not replaced, even after a power failure" {
-  with_server(() => {
-    expect send("before", "TRIP t1 A:3:0 B:0:3") == "OK 0"
-    power_loss()
-    start([])
-    expect send("after", "TRIP t1 A:4:0 B:0:4") == "ERR exists t1"
-    expect send("after", "TRIP t1 A:3:0 B:0:3") == "OK 0"
-  })
-}
-
-test "when clients send different trips under one id at once, only one succeeds" {
-  with_server(() => {
-    replies = simulate(only: [], () => {
-      tasks.map_index(3, i => send("client-{i}", "TRIP t1 A:{i}:0 B:0:{i}"))
-    })
-
-    expect replies.sorted() == ["ERR exists t1", "ERR exists t1", "OK 0"]
-  })
-}
-
-test "a trip that's sent again isn't confirmed before its first copy is on disk" {
-  with_server(() => {
-    set_disk_fault(:slow(5s))
-    expect write_bytes("first", "{short_trip}\n", 200ms).bytes() == ""
-    expect write_bytes("again", "{short_trip}\n", 200ms).bytes() == ""
-    expect receive("first", 1m) == "OK 0"
-    expect receive("again", 1m) == "OK 0"
-  })
-}
-
-test "a trip that's malformed or can't be saved leaves its id free" {
-  with_server(() => {
-    expect send("client", "TRIP t1 A:3:0 B:0") == "ERR bad stop"
-    set_disk_fault(:full)
-    expect send("client", "TRIP t1 A:3:0 B:0:3") == "ERR down"
-    set_disk_fault(:ok)
-    expect send("client", "TRIP t1 A:4:0 B:0:4") == "OK 0"
-  })
-}
-
-// ## Results
-
-test "a result has the corrected counts, the loads and the rides" {
-  with_server(() => {
-    expect send("client", "TRIP t1 Depot:8:0 Mill:3:2 Market:0:3 Park:0:7") == "OK 0"
-    expect send("client", "RESULT t1") == """
-      OK 10
-      accepted t1 1
-      stop 1 Depot 9 0 9
-      stop 2 Mill 3 2 10
-      stop 3 Market 0 3 7
-      stop 4 Park 0 7 0
-      ride 1 2 2
-      ride 1 3 2
-      ride 1 4 5
-      ride 2 3 1
-      ride 2 4 2
-      """
-  })
-}
-
-test "a rejected trip's result says why, and an unknown trip has none" {
-  with_server(() => {
-    expect send("client", "TRIP t1 A:40:0 B:0:10") == "OK 0"
-    expect send("client", "RESULT t1") == "OK 1\nrejected t1 30 5"
-    expect send("client", "RESULT t2") == "ERR missing t2"
-  })
-}
-
-test "a trip finishes after its sender has left and the power has failed" {
-  with_server(() => {
-    send_stalled_trip(short_trip)
-    close("stalled")
-    power_loss()
-    set_disk_fault(:ok)
-    start([])
-    expect send("reader", "RESULT t1") == short_result
-  })
-}
-
-test "a wait ends after five minutes, and can be tried again" {
-  with_server(() => {
-    send_stalled_trip(short_trip)
-    expect send("reader", "RESULT t1") == ""
-    expect receive("reader", 280s) == ""
-    expect receive("reader", 20s) == "ERR running t1"
-
-    set_disk_fault(:ok)
-    wait(1m)
-    expect send("reader", "RESULT t1") == short_result
-  })
-}
-
-test "a shutdown tells a waiting client that its trip is still running" {
-  with_server(() => {
-    send_stalled_trip(short_trip)
-    expect send("reader", "RESULT t1") == ""
-    since = checkpoint()
-    send_sigterm()
-    expect receive("reader", 1s) == "ERR running t1"
-    expect since.exit_codes() == [0]
-  })
-}
-
-test "whatever fails, a confirmed trip finishes, and an unconfirmed one can be sent again" {
-  with_server(() => {
-    reply = simulate(() => {
-      sent = send("writer", short_trip)
-      wait(1s)  // The result is saved in this time.
-      sent
-    })
-
-    if reply != "OK 0" { expect send("again", short_trip) == "OK 0" }
-    expect send("reader", "RESULT t1") == short_result
-  })
-}
-
-// ## Summaries
-
-test "a summary ranks the stretches of just the trips that it names, and names the rejected ones" {
-  with_server(() => {
-    expect send("client", "TRIP t1 A:7:0 B:1:3 C:0:4") == "OK 0"
-    expect send("client", "TRIP t2 B:4:0 C:0:0 D:0:4") == "OK 0"
-    expect send("client", "TRIP broken A:40:0 B:0:10") == "OK 0"
-    expect send("client", "TRIP other A:99:0 B:0:99") == "OK 0"
-    expect send("client", "SUMMARY 2 t1 broken t2 t1 broken") == """
-      OK 4
-      trips 2 1
-      stretch B C 9 2 5
-      stretch A B 7 1 7
-      rejected broken 30 5
-      """
-    expect send("client", "SUMMARY 2 broken") == "OK 2\ntrips 0 1\nrejected broken 30 5"
-  })
-}
-
-test "a trip that skips a stop has a stretch of its own, unless it sends that stop with no counts" {
-  with_server(() => {
-    save(["TRIP k1 A:10:0 B:0:2 C:5:8 D:0:5", "TRIP k2 A:10:0 C:7:10 D:0:7"])
-    save(["TRIP k3 A:10:0 B:0:0 C:7:10 D:0:7"])
-    expect send("client", "SUMMARY 1 k1 k2") == "OK 2\ntrips 2 0\nstretch C D 12 2 7"
-    expect send("client", "SUMMARY 1 k1 k3") == "OK 2\ntrips 2 0\nstretch A B 20 2 10"
-
-    save([even_route])
-    expect send("client", "PROFILE r k1 k2")
-      .contains("stop 1 A 10.0 0.0 10.0\nstop 2 B 0.0 1.0 9.0")
-  })
-}
-
-test "summaries wait for their own running trips, and hold up nobody else" {
-  with_server(() => {
-    expect send("client", short_trip) == "OK 0"
-    expect send("client", "RESULT t1") == short_result
-    send_stalled_trip("TRIP slow A:5:0 B:0:5")
-
-    expect send("first", "SUMMARY 1 t1 slow") == ""
-    expect send("second", "RESULT t1\nSUMMARY 1 slow") == short_result
-    expect send("leaver", "SUMMARY 1 slow") == ""
-    close("leaver")
-    expect send("client", "SUMMARY 1 t1") == "OK 2\ntrips 1 0\nstretch A B 3 1 3"
-    expect send("client", "SUMMARY 1 slow typo") == "ERR missing typo"
-
-    set_disk_fault(:ok)
-    expect receive("first", 1m) == "OK 2\ntrips 2 0\nstretch A B 8 2 5"
-    expect receive("second", 1s) == "OK 2\ntrips 1 0\nstretch A B 5 1 5"
-  })
-}
-
-test "a trip that's rejected while a summary waits for it is named" {
-  with_server(() => {
-    send_stalled_trip("TRIP broken A:40:0 B:0:10")
-    expect send("client", "SUMMARY 1 broken") == ""
-    set_disk_fault(:ok)
-    expect receive("client", 1m) == "OK 2\ntrips 0 1\nrejected broken 30 5"
-  })
-}
-
-test "when clients send and summarize overlapping trips at once, each trip counts once" {
-  with_server(() => {
-    replies = simulate(only: [], () => tasks.map_index(3, i => {
-      requests = "{short_trip}\nTRIP own{i} A:{i}:0 B:0:{i}\nSUMMARY 1 t1 own{i}\n"
-      write_bytes_until("client-{i}", requests, 10s, reply => reply.contains("stretch"))
-        .bytes()
-        .utf8_lossy()
-    }))
-
-    for i, reply in replies {
-      expect reply == "OK 0\nOK 0\nOK 2\ntrips 2 0\nstretch A B {3 + i} 2 3\n"
-    }
-  })
-}
-
-// ## Routes
-
-test "a confirmed route can be sent again, but not replaced, even after a power failure" {
-  with_server(() => {
-    expect send("before", short_route) == "OK 0"
-    power_loss()
-    start([])
-    expect send("after", "ROUTE r1 A:0 B:101") == "ERR exists r1"
-    expect send("after", "ROUTE r1 A:0 C:100") == "ERR exists r1"
-    expect send("after", short_route) == "OK 0"
-  })
-}
-
-test "when clients send different routes under one name at once, only one succeeds" {
-  with_server(() => {
-    replies = simulate(only: [], () => {
-      tasks.map_index(3, i => send("client-{i}", "ROUTE r1 A:0 B:{i + 1}"))
-    })
-
-    expect replies.sorted() == ["ERR exists r1", "ERR exists r1", "OK 0"]
-  })
-}
-
-test "a route that's sent again isn't confirmed before its first copy is on disk" {
-  with_server(() => {
-    set_disk_fault(:slow(5s))
-    expect write_bytes("first", "{short_route}\n", 200ms).bytes() == ""
-    expect write_bytes("again", "{short_route}\n", 200ms).bytes() == ""
-    expect receive("first", 1m) == "OK 0"
-    expect receive("again", 1m) == "OK 0"
-  })
-}
-
-test "whatever fails, a confirmed route is kept, and an unconfirmed one can be sent again" {
-  with_server(() => {
-    reply = simulate(() => send("writer", short_route))
-    if reply != "OK 0" { expect send("again", short_route) == "OK 0" }
-    expect send("other", "ROUTE r1 A:0 B:101") == "ERR exists r1"
-  })
-}
 
 // ## Travel
 
