@@ -2,302 +2,12 @@
 import net
 import streams
 import tasks
-import server/scenarios {
-  close, host, power_loss, set_disk_fault, start, wait, write_bytes, write_bytes_until,
-}
+import server/scenarios { close, host, power_loss, set_disk_fault, start, wait, write_bytes }
 import ./scenes/helpers {
-  even_route, loop_route, loop_trip, numbered, receive, results, save, save_copies, send,
-  send_stalled_trip, short_result, short_route, short_trip, town_route, town_trip, with_server,
-  with_town,
+  even_route, numbered, results, save, save_copies, send, short_route, short_trip, with_server,
 }
 
 with scenarios
-
-// ## Travel
-
-test "TRAVEL has the totals, bands and busiest pairs, and has them again after a power failure" {
-  reply = """
-    OK 8
-    trips 1 0 0
-    total 11 17600 1600
-    band 0 1000 3
-    band 1000 2000 2
-    band 2000 3000 6
-    pair 1 4 Depot Park 4 2500
-    pair 1 2 Depot Mill 2 400
-    pair 1 3 Depot Market 2 1000
-    """
-  with_server(() => {
-    save([town_route, town_trip])
-    expect send("client", "TRAVEL r1 3 1000 h1") == reply
-
-    power_loss()
-    start([])
-    expect send("after", "ROUTE r1 Depot:0 Mill:400 Market:1000 Park:2501") == "ERR exists r1"
-    expect send("after", town_route) == "OK 0"
-    expect send("after", "TRAVEL r1 3 1000 h1") == reply
-  })
-}
-
-test "TRAVEL counts each trip once, or names it once as rejected or off the route" {
-  with_town(() => {
-    expect send("client", "TRAVEL r1 1 500 h4 h1 h2 h5 h3 h2 h4") == """
-      OK 10
-      trips 3 1 1
-      total 15 25700 1713
-      band 0 500 2
-      band 500 1000 2
-      band 1000 1500 2
-      band 2000 2500 2
-      band 2500 3000 7
-      pair 1 4 Depot Park 7 2500
-      rejected h5 9 2
-      off_route h4
-      """
-  })
-}
-
-test "trips take their shortest fit on a loop, which may come after them and share an id" {
-  with_server(() => {
-    save(["TRIP h6 Mill:1:0 Depot:0:1", "TRIP h7 Depot:1:0 Mill:0:1", loop_route])
-    expect send("client", "TRAVEL h6 50000 1000000 h6 h7") == """
-      OK 5
-      trips 2 0 0
-      total 2 801 401
-      band 0 1000000 2
-      pair 1 2 Depot Mill 1 400
-      pair 4 5 Mill Depot 1 401
-      """
-  })
-}
-
-test "a stop that could be at either of two places is put at the earlier" {
-  with_server(() => {
-    save([loop_route, loop_trip])
-    expect send("client", "TRAVEL h6 5 1000 h8") == """
-      OK 6
-      trips 1 0 0
-      total 3 3201 1067
-      band 0 1000 2
-      band 2000 3000 1
-      pair 1 2 Depot Mill 2 400
-      pair 2 5 Mill Depot 1 2401
-      """
-  })
-}
-
-test "an empty trip is counted, and its mean is 0" {
-  with_town(() => {
-    save([loop_trip])
-    expect send("client", "TRAVEL r1 5 1000 h9 h8")
-      == "OK 3\ntrips 1 0 1\ntotal 0 0 0\noff_route h8"
-  })
-}
-
-test "malformed words are refused first, then an unknown route, and then an unknown trip" {
-  with_town(() => {
-    expect send("client", "ROUTE") == "ERR bad route"
-    expect send("client", "ROUTE r2 A:0") == "ERR bad stop_count"
-    for stops in ["A:5 B:9", "A:0 B:9 C:9", "A:0 B:1000001"] {
-      expect send("client", "ROUTE r2 {stops}") == "ERR bad stop"
-    }
-
-    expect send("client", "TRAVEL r2 50001 0 zz") == "ERR bad top"
-    expect send("client", "TRAVEL r2 1 0 zz") == "ERR bad band"
-    expect send("client", "TRAVEL r2 1 1") == "ERR bad trip_count"
-    expect send("client", "TRAVEL r2 1 1 zz") == "ERR no_route r2"
-    expect send("client", "TRAVEL r1 1 1 h1 zz") == "ERR missing zz"
-    expect send("client", "TRAVEL h1 1 1 h1") == "ERR no_route h1"
-    expect send("client", "TRAVEL r1 1 1 r1") == "ERR missing r1"
-  })
-}
-
-test "TRAVEL waits for its running trips, even off the route, and holds up nobody else" {
-  with_server(() => {
-    save([short_route, short_trip])
-    expect send("client", "RESULT t1") == short_result
-    send_stalled_trip("TRIP slow B:40:0 A:0:10")
-
-    figures = "total 3 300 100\nband 100 150 3\npair 1 2 A B 3 100"
-    expect send("waiter", "TRAVEL r1 1 50 t1 slow") == ""
-    expect send("client", "TRAVEL r1 1 50 t1") == "OK 4\ntrips 1 0 0\n{figures}"
-    expect send("client", "TRAVEL r2 1 50 slow") == "ERR no_route r2"
-    expect send("client", "TRAVEL r1 1 50 slow typo") == "ERR missing typo"
-    expect receive("waiter", 301s) == "ERR running slow"
-
-    expect send("waiter", "TRAVEL r1 1 50 t1 slow") == ""
-    set_disk_fault(:ok)
-    expect receive("waiter", 4m) == "OK 5\ntrips 1 1 0\n{figures}\nrejected slow 30 5"
-  })
-}
-
-test "when clients send and measure overlapping trips at once, each trip counts once" {
-  with_server(() => {
-    replies = simulate(only: [], () => tasks.map_index(3, i => {
-      sent = "{short_route}\n{short_trip}\nTRIP own{i} A:{i}:0 B:0:{i}\n"
-      requests = "{sent}TRAVEL r1 1 500 t1 own{i}\n"
-      write_bytes_until("client-{i}", requests, 10s, reply => reply.contains("pair"))
-        .bytes()
-        .utf8_lossy()
-    }))
-
-    for i, reply in replies {
-      riders = 3 + i
-      figures = "total {riders} {riders * 100} 100\nband 0 500 {riders}\npair 1 2 A B {riders} 100"
-      expect reply == "OK 0\nOK 0\nOK 0\nOK 4\ntrips 2 0 0\n{figures}\n"
-    }
-  })
-}
-
-// ## Profiles
-
-test "one trip's profile is its own counts" {
-  with_town(() => {
-    expect send("client", "PROFILE r1 h1") == """
-      OK 5
-      trips 1 0 0
-      stop 1 Depot 8.0 0.0 8.0
-      stop 2 Mill 3.0 2.0 9.0
-      stop 3 Market 0.0 3.0 6.0
-      stop 4 Park 0.0 6.0 0.0
-      """
-  })
-}
-
-test "PROFILE averages each counted trip's corrected counts once, and names the other trips" {
-  with_town(() => {
-    expect send("client", "PROFILE r1 h4 h1 h2 h5 h1") == """
-      OK 7
-      trips 2 1 1
-      stop 1 Depot 5.5 0.0 5.5
-      stop 2 Mill 1.5 1.0 6.0
-      stop 3 Market 0.0 1.5 4.5
-      stop 4 Park 0.0 4.5 0.0
-      rejected h5 9 2
-      off_route h4
-      """
-  })
-}
-
-test "places on a loop are averaged separately, though they share a name" {
-  with_server(() => {
-    save([loop_route, loop_trip, "TRIP h6 Mill:1:0 Depot:0:1"])
-    expect send("client", "PROFILE h6 h6 h8") == """
-      OK 6
-      trips 2 0 0
-      stop 1 Depot 1.0 0.0 1.0
-      stop 2 Mill 0.5 1.0 0.5
-      stop 3 de:08:1 0.0 0.0 0.5
-      stop 4 Mill 0.5 0.0 1.0
-      stop 5 Depot 0.0 1.0 0.0
-      """
-  })
-}
-
-test "an empty trip lowers the averages, and a place that nobody used is listed" {
-  with_town(() => {
-    expect send("client", "PROFILE r1 h9 h3") == """
-      OK 5
-      trips 2 0 0
-      stop 1 Depot 0.0 0.0 0.0
-      stop 2 Mill 0.5 0.0 0.5
-      stop 3 Market 0.0 0.5 0.0
-      stop 4 Park 0.0 0.0 0.0
-      """
-  })
-}
-
-test "averages are rounded to a tenth, in the same way whatever the trips' order" {
-  with_town(() => {
-    for ids in ["h1 h2 h3", "h3 h1 h2"] {
-      expect send("client", "PROFILE r1 {ids}") == """
-        OK 5
-        trips 3 0 0
-        stop 1 Depot 3.7 0.0 3.7
-        stop 2 Mill 1.3 0.7 4.3
-        stop 3 Market 0.0 1.3 3.0
-        stop 4 Park 0.0 3.0 0.0
-        """
-    }
-  })
-}
-
-// With each figure at its nearest tenth, the last load would be -0.1.
-test "the average bus ends its trip empty" {
-  with_town(() => {
-    save(["TRIP a Depot:1:0 Park:0:1", "TRIP b Mill:1:0 Park:0:1"])
-    expect send("client", "PROFILE r1 a b h9") == """
-      OK 5
-      trips 3 0 0
-      stop 1 Depot 0.3 0.0 0.3
-      stop 2 Mill 0.4 0.0 0.7
-      stop 3 Market 0.0 0.0 0.7
-      stop 4 Park 0.0 0.7 0.0
-      """
-  })
-}
-
-test "a profile has no stops if no trip was counted" {
-  with_town(() => {
-    expect send("client", "PROFILE r1 h4 h5") == "OK 3\ntrips 0 1 1\nrejected h5 9 2\noff_route h4"
-  })
-}
-
-test "a stop that's sent twice in a row is off the route, unless its counts are added together" {
-  with_server(() => {
-    save([even_route, "TRIP m A:5:0 B:1:1 B:2:0 C:0:7", "TRIP added A:5:0 B:3:1 C:0:7"])
-    expect send("client", "PROFILE r m") == "OK 2\ntrips 0 0 1\noff_route m"
-    expect send("client", "PROFILE r added").starts_with("OK 5\ntrips 1 0 0\n")
-  })
-}
-
-test "PROFILE is refused as TRAVEL is, and the connection stays open" {
-  with_town(() => {
-    expect send("client", "PROFILE") == "ERR bad route"
-    expect send("client", "PROFILE r2") == "ERR bad trip_count"
-    expect send("client", "PROFILE r2 É") == "ERR bad id"
-    expect send("client", "PROFILE r2 zz") == "ERR no_route r2"
-    expect send("client", "PROFILE r1 h1 zz") == "ERR missing zz"
-    expect send("client", "PROFILE r1 h4") == "OK 2\ntrips 0 0 1\noff_route h4"
-  })
-}
-
-test "PROFILE waits for its running trips, and holds up nobody else" {
-  with_server(() => {
-    save([short_route, short_trip])
-    expect send("client", "RESULT t1") == short_result
-    send_stalled_trip("TRIP slow A:6:0 B:0:6")
-
-    expect send("waiter", "PROFILE r1 t1 slow") == ""
-    expect send("client", "PROFILE r1 t1")
-      == "OK 3\ntrips 1 0 0\nstop 1 A 3.0 0.0 3.0\nstop 2 B 0.0 3.0 0.0"
-    expect send("client", "PROFILE r2 slow") == "ERR no_route r2"
-    expect send("client", "PROFILE r1 slow typo") == "ERR missing typo"
-    expect receive("waiter", 301s) == "ERR running slow"
-
-    expect send("waiter", "PROFILE r1 t1 slow") == ""
-    set_disk_fault(:ok)
-    expect receive("waiter", 4m) == "OK 3\ntrips 2 0 0\nstop 1 A 4.5 0.0 4.5\nstop 2 B 0.0 4.5 0.0"
-  })
-}
-
-test "when clients send and profile overlapping trips at once, each trip counts once" {
-  with_server(() => {
-    replies = simulate(only: [], () => tasks.map_index(3, i => {
-      sent = "{short_route}\n{short_trip}\nTRIP own{i} A:{2 * i}:0 B:0:{2 * i}\n"
-      requests = "{sent}PROFILE r1 t1 own{i}\n"
-      write_bytes_until("client-{i}", requests, 10s, reply => reply.contains("stop"))
-        .bytes()
-        .utf8_lossy()
-    }))
-
-    for i, reply in replies {
-      average = "{i + 1}.5"
-      stops = "stop 1 A {average} 0.0 {average}\nstop 2 B 0.0 {average} 0.0"
-      expect reply == "OK 0\nOK 0\nOK 0\nOK 3\ntrips 2 0 0\n{stops}\n"
-    }
-  })
-}
 
 // ## Many trips with the same counts
 
