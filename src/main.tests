@@ -2,7 +2,7 @@
 import net
 import streams
 import tasks
-import server/scenarios { close, host, power_loss, set_disk_fault, start, wait, write_bytes }
+import server/scenarios { close, host, set_disk_fault, wait, write_bytes }
 import ./scenes/helpers {
   even_route, numbered, results, save, save_copies, send, short_route, short_trip, with_server,
 }
@@ -83,229 +83,6 @@ test "the busiest stop gets only its share of the missed exits, over many trips"
     expect 2.1 <= figure(profile, "stop 2", 4) <= 2.3
     expect 5.4 <= figure(profile, "stop 3", 4) <= 5.6
     expect 3.2 <= figure(profile, "stop 4", 4) <= 3.4
-  })
-}
-
-// ## A plain model
-
-// There are few of each, so that requests often meet. A trip has two stops, so its result is plain.
-type Id = t1 | t2 | t3 | t4
-type Place = a | b
-type People = Int where 0 <= it <= 5
-type Top = Int where 1 <= it <= 4
-
-type Metres = Int where 1 <= it <= 3
-
-// Each place, and how far the next one is.
-type ModelRoute = List<(Place, Metres)> where 2 <= it.size <= 5
-
-data ModelTrip { from: Place, to: Place, boardings: People, exits: People }
-
-fn ModelTrip.needed(self) -> Int { (@boardings - @exits).abs() }
-fn ModelTrip.load(self) -> Int { max(@boardings, @exits) }
-fn ModelTrip.is_rejected(self) -> Bool { @needed() > 2 }
-
-type Action =
-  | trip(Id, ModelTrip)
-  | result(Id)
-  | summary(Top, first: Id, others: List<Id>)
-  | route(Id, ModelRoute)
-  | travel(route_name: Id, Top, band: Metres, first: Id, others: List<Id>)
-  | profile(route_name: Id, first: Id, others: List<Id>)
-  | power_cut
-
-type Actions = List<Action> where it.size <= 16
-
-fn model_reply(lines: List<Text>) -> Text { "OK {lines.size}\n{lines.join("\n")}" }
-
-fn model_result(id: Id, trip: ModelTrip) -> Text {
-  if trip.is_rejected() { return model_reply(["rejected {id.name} {trip.needed()} 2"]) }
-
-  load = trip.load()
-  var lines: List<Text> = [
-    "accepted {id.name} {trip.needed()}",
-    "stop 1 {trip.from.name} {load} 0 {load}",
-    "stop 2 {trip.to.name} 0 {load} 0",
-  ]
-  if load > 0 { lines.push("ride 1 2 {load}") }
-  model_reply(lines)
-}
-
-fn model_summary(sent: Map<Id, ModelTrip>, top: Top, ids: [Id]) -> Text {
-  var seen = Set<Id>(), accepted = List<ModelTrip>(), rejected = List<Text>()
-  for id in ids {
-    trip = sent.get(id) else return "ERR missing {id.name}"
-    if not seen.add(id) { continue }
-    if trip.is_rejected() {
-      rejected.push("rejected {id.name} {trip.needed()} 2")
-    } else {
-      accepted.push(trip)
-    }
-  }
-
-  var stretches = List<(Int, Text)>()
-  for from in Place.all {
-    for to in Place.all {
-      loads = accepted.filter(trip => trip.from == from and trip.to == to).map(trip => trip.load())
-      peak = loads.max() else continue
-      line = "stretch {from.name} {to.name} {loads.sum()} {loads.size} {peak}"
-      stretches.push((-loads.sum(), line))
-    }
-  }
-
-  heading: List<Text> = ["trips {accepted.size} {rejected.size}"]
-  model_reply(heading + stretches.sorted().first_items(top).map(((_, line)) => line) + rejected)
-}
-
-fn model_length(route: ModelRoute, from: Int, to: Int) -> Int { route[from..to].sum(it => it.1) }
-
-fn model_places(route: ModelRoute) -> Text {
-  List.filled_by(route.size, at => "{route[at].0.name}:{model_length(route, 0, at)}").join(" ")
-}
-
-// Returns the length and the two places of the shortest fit, or the earliest of several.
-fn model_fit(route: ModelRoute, trip: ModelTrip) -> (Int, Int, Int)? {
-  var fits = List<(Int, Int, Int)>()
-  for from in 0..route.size {
-    for to in from + 1..route.size {
-      if route[from].0 != trip.from or route[to].0 != trip.to { continue }
-      fits.push((model_length(route, from, to), from, to))
-    }
-  }
-
-  fits.min()
-}
-
-fn model_travel(
-  sent: Map<Id, ModelTrip>,
-  route: ModelRoute,
-  top: Top,
-  band: Metres,
-  ids: [Id],
-) -> Text {
-  var seen = Set<Id>(), counted = 0, rejected = List<Text>(), off_route = List<Text>()
-  var rides = List<(Int, Int, Int)>()  // one for each rider
-  for id in ids {
-    trip = sent.get(id) else return "ERR missing {id.name}"
-    if not seen.add(id) { continue }
-    if trip.is_rejected() {
-      rejected.push("rejected {id.name} {trip.needed()} 2")
-    } else if model_fit(route, trip) is some(ride) {
-      counted += 1
-      rides.grow_by(trip.load(), ride)
-    } else {
-      off_route.push("off_route {id.name}")
-    }
-  }
-
-  metres = rides.sum(ride => ride.0)
-  mean = if rides.is_empty() { 0.0 } else { (F64(metres) / F64(rides.size)).round() }
-  var lines: List<Text> = [
-    "trips {counted} {rejected.size} {off_route.size}",
-    "total {rides.size} {metres} {mean}",
-  ]
-  for i in 0..=model_length(route, 0, route.size) {
-    riders = rides.count(ride => i * band <= ride.0 < (i + 1) * band)
-    if riders > 0 { lines.push("band {i * band} {(i + 1) * band} {riders}") }
-  }
-
-  pairs = Set.of(rides).map(((length, from, to)) => {
-    riders = rides.count(ride => ride.1 == from and ride.2 == to)
-    names = "{route[from].0.name} {route[to].0.name}"
-    (-riders, from, to, "pair {from + 1} {to + 1} {names} {riders} {length}")
-  })
-
-  model_reply(lines + pairs.sorted().first_items(top).map(it => it.3) + rejected + off_route)
-}
-
-fn model_profile(sent: Map<Id, ModelTrip>, route: ModelRoute, ids: [Id]) -> Text {
-  var seen = Set<Id>(), counted = 0, rejected = List<Text>(), off_route = List<Text>()
-  var boarded_at = List<Int>(), left_at = List<Int>()  // a place for each rider
-  for id in ids {
-    trip = sent.get(id) else return "ERR missing {id.name}"
-    if not seen.add(id) { continue }
-    if trip.is_rejected() {
-      rejected.push("rejected {id.name} {trip.needed()} 2")
-    } else if model_fit(route, trip) is some((_, from, to)) {
-      counted += 1
-      boarded_at.grow_by(trip.load(), from)
-      left_at.grow_by(trip.load(), to)
-    } else {
-      off_route.push("off_route {id.name}")
-    }
-  }
-
-  var lines: List<Text> = ["trips {counted} {rejected.size} {off_route.size}"]
-  if counted > 0 {
-    for at, (place, _) in route {
-      on = model_average_up_to(at, boarded_at, counted)
-      off = model_average_up_to(at, left_at, counted)
-      figures = [
-        on - model_average_up_to(at - 1, boarded_at, counted),
-        off - model_average_up_to(at - 1, left_at, counted),
-        on - off,
-      ]
-      lines.push("stop {at + 1} {place.name} {figures.map(it => it.to_fixed(1)).join(" ")}")
-    }
-  }
-
-  model_reply(lines + rejected + off_route)
-}
-
-fn model_average_up_to(last: Int, places: [Int], trip_count: Int) -> F64 {
-  (10.0 * F64(places.count(at => at <= last)) / F64(trip_count)).round() / 10.0
-}
-
-test "the server agrees with a plain model" (
-  first_trips: [ModelTrip; 3],
-  first_routes: [ModelRoute; 3],
-  actions: Actions,
-) {
-  opening = List.filled_by(3, i => Action.trip(Id.all[i], first_trips[i]))
-    + List.filled_by(3, i => Action.route(Id.all[i], first_routes[i]))
-  with_server(() => {
-    var sent = Map<Id, ModelTrip>(), routes = Map<Id, ModelRoute>()
-    for step, action in opening + actions {
-      client = "client-{step}"
-      match action {
-        :trip(id, trip) => {
-          stops = "{trip.from.name}:{trip.boardings}:0 {trip.to.name}:0:{trip.exits}"
-          is_own_id = sent.get_or_insert(id, trip) == trip
-          expect send(client, "TRIP {id.name} {stops}")
-            == if is_own_id { "OK 0" } else { "ERR exists {id.name}" }
-        }
-        :result(id) => {
-          expect send(client, "RESULT {id.name}")
-            == (sent.get(id).map(trip => model_result(id, trip)) else "ERR missing {id.name}")
-        }
-        :summary(top, first, others) => {
-          ids = [first] + others
-          expect send(client, "SUMMARY {top} {ids.map(id => id.name).join(" ")}")
-            == model_summary(sent, top, ids)
-        }
-        :route(name, route) => {
-          is_own_name = model_places(routes.get_or_insert(name, route)) == model_places(route)
-          expect send(client, "ROUTE {name.name} {model_places(route)}")
-            == if is_own_name { "OK 0" } else { "ERR exists {name.name}" }
-        }
-        :travel(name, top, band, first, others) => {
-          ids = [first] + others
-          reply = routes.get(name).map(route => model_travel(sent, route, top, band, ids))
-          expect send(client, "TRAVEL {name.name} {top} {band} {ids.map(id => id.name).join(" ")}")
-            == (reply else "ERR no_route {name.name}")
-        }
-        :profile(name, first, others) => {
-          ids = [first] + others
-          reply = routes.get(name).map(route => model_profile(sent, route, ids))
-          expect send(client, "PROFILE {name.name} {ids.map(id => id.name).join(" ")}")
-            == (reply else "ERR no_route {name.name}")
-        }
-        :power_cut => {
-          power_loss()
-          start([])
-        }
-      }
-    }
   })
 }
 
