@@ -38,34 +38,28 @@ test "ids that only differ in the middle favor no ride" {
   })
 }
 
-test "missed exits are shared evenly among equally busy stops, over many trips" {
-  ids = numbered("e")
+// Each trip misses one person, who could be at any of three stops that each counted three.
+// `column` is the index of the word in PROFILE's `stop` lines that the missed people are added to.
+fn check_shared_evenly(ids: [Text], stops: Str, places: [Int], column: Size) {
   with_server(() => {
     save([even_route])
-    save_copies(ids, "A:10:0 B:0:3 C:0:3 D:0:3")
-    for i, result in results(ids) { expect result.contains("accepted e{i} 1\n") }
+    save_copies(ids, stops)
+    for i, result in results(ids) { expect result.contains("accepted {ids[i]} 1\n") }
 
     profile = send("client", "PROFILE r {ids.join(" ")}")
-    for place in 2..=4 { expect 3.2 <= figure(profile, "stop {place}", 4) <= 3.5 }
+    for place in places { expect 3.2 <= figure(profile, "stop {place}", column) <= 3.5 }
 
     travel = send("client", "TRAVEL r 10 1000 {ids.join(" ")}")
     expect 1985.0 <= figure(travel, "total 10000", 3) <= 2015.0
   })
 }
 
+test "missed exits are shared evenly among equally busy stops, over many trips" {
+  check_shared_evenly(numbered("e"), "A:10:0 B:0:3 C:0:3 D:0:3", places: [2, 3, 4], column: 4)
+}
+
 test "missed boardings are shared evenly among equally busy stops, over many trips" {
-  ids = numbered("b")
-  with_server(() => {
-    save([even_route])
-    save_copies(ids, "A:3:0 B:3:0 C:3:0 D:0:10")
-    for i, result in results(ids) { expect result.contains("accepted b{i} 1\n") }
-
-    profile = send("client", "PROFILE r {ids.join(" ")}")
-    for place in 1..=3 { expect 3.2 <= figure(profile, "stop {place}", 3) <= 3.5 }
-
-    travel = send("client", "TRAVEL r 10 1000 {ids.join(" ")}")
-    expect 1985.0 <= figure(travel, "total 10000", 3) <= 2015.0
-  })
+  check_shared_evenly(numbered("b"), "A:3:0 B:3:0 C:3:0 D:0:10", places: [1, 2, 3], column: 3)
 }
 
 test "the busiest stop gets only its share of the missed exits, over many trips" {

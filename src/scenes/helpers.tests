@@ -43,6 +43,13 @@ pub fn receive(connection: Str, timeout: Duration) -> Text {
   write_bytes(connection, "", timeout).bytes().utf8_lossy().trim_end()
 }
 
+// Reads on through pauses, until at least `reply_size` bytes have arrived.
+fn send_batch(connection: Str, requests: Str, timeout: Duration, reply_size: Size) -> Text {
+  write_bytes_until(connection, requests, timeout, reply => reply.bytes().size >= reply_size)
+    .bytes()
+    .utf8_lossy()
+}
+
 // Sends trips or routes, and expects each to be confirmed.
 pub fn save(requests: [Str]) {
   for request in requests { expect send("client", request) == "OK 0" }
@@ -70,9 +77,7 @@ pub fn numbered(prefix: Str) -> List<Text> { List.filled_by(1000, i => "{prefix}
 pub fn save_copies(ids: [Text], stops: Str) {
   requests = ids.map(id => "TRIP {id} {stops}\n").join("")
   wanted = "OK 0\n".repeat(ids.size)
-  expect write_bytes_until("client", requests, 1m, reply => reply.bytes().size >= wanted.size)
-      .bytes()
-    == wanted
+  expect send_batch("client", requests, 1m, wanted.size) == wanted
 }
 
 // Returns each trip's reply to RESULT, without its first word.
@@ -81,4 +86,22 @@ pub fn results(ids: [Text]) -> List<Text> {
   replies = write_bytes("client", requests, 1m).bytes().utf8_lossy()
   expect replies.count("OK ") == ids.size
   replies.split_text("OK ").list()[1..].map(reply => "{reply}")
+}
+
+// ## Several clients at once
+
+// Three clients each send `short_route`, `short_trip` and a trip of their own, and then name both
+// trips after `command`. `reply_for` gives the right reply, from the riders on the client's own.
+pub fn check_overlapping_calls(command: Str, reply_for: fn(Int) -> Text) {
+  own_riders = [0, 2, 4]
+  wanted = own_riders.map(riders => "OK 0\nOK 0\nOK 0\n{reply_for(riders)}\n")
+  with_server(() => {
+    replies = simulate(only: [], () => tasks.map_index(own_riders.size, i => {
+      own_trip = "TRIP own{i} A:{own_riders[i]}:0 B:0:{own_riders[i]}"
+      requests = "{short_route}\n{short_trip}\n{own_trip}\n{command} t1 own{i}\n"
+      send_batch("client-{i}", requests, 10s, wanted[i].size)
+    }))
+
+    expect replies == wanted
+  })
 }

@@ -1,9 +1,8 @@
 // PROFILE.
-import tasks
-import server/scenarios { set_disk_fault, write_bytes_until }
+import server/scenarios { set_disk_fault }
 import ./helpers {
-  even_route, loop_route, loop_trip, receive, save, send, send_stalled_trip, short_result,
-  short_route, short_trip, with_server, with_town,
+  check_overlapping_calls, even_route, loop_route, loop_trip, receive, save, send,
+  send_stalled_trip, short_result, short_route, short_trip, with_server, with_town,
 }
 
 with scenarios
@@ -139,19 +138,8 @@ test "PROFILE waits for its running trips, and holds up nobody else" {
 }
 
 test "when clients send and profile overlapping trips at once, each trip counts once" {
-  with_server(() => {
-    replies = simulate(only: [], () => tasks.map_index(3, i => {
-      sent = "{short_route}\n{short_trip}\nTRIP own{i} A:{2 * i}:0 B:0:{2 * i}\n"
-      requests = "{sent}PROFILE r1 t1 own{i}\n"
-      write_bytes_until("client-{i}", requests, 10s, reply => reply.contains("stop"))
-        .bytes()
-        .utf8_lossy()
-    }))
-
-    for i, reply in replies {
-      average = "{i + 1}.5"
-      stops = "stop 1 A {average} 0.0 {average}\nstop 2 B 0.0 {average} 0.0"
-      expect reply == "OK 0\nOK 0\nOK 0\nOK 3\ntrips 2 0 0\n{stops}\n"
-    }
+  check_overlapping_calls("PROFILE r1", own => {
+    average = (F64(3 + own) / 2.0).to_fixed(1)
+    "OK 3\ntrips 2 0 0\nstop 1 A {average} 0.0 {average}\nstop 2 B 0.0 {average} 0.0"
   })
 }

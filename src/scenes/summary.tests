@@ -1,8 +1,8 @@
 // SUMMARY.
-import tasks
-import server/scenarios { close, set_disk_fault, write_bytes_until }
+import server/scenarios { close, set_disk_fault }
 import ./helpers {
-  even_route, receive, save, send, send_stalled_trip, short_result, short_trip, with_server,
+  check_overlapping_calls, even_route, receive, save, send, send_stalled_trip, short_result,
+  short_trip, with_server,
 }
 
 with scenarios
@@ -66,16 +66,7 @@ test "a trip that's rejected while a summary waits for it is named" {
 }
 
 test "when clients send and summarize overlapping trips at once, each trip counts once" {
-  with_server(() => {
-    replies = simulate(only: [], () => tasks.map_index(3, i => {
-      requests = "{short_trip}\nTRIP own{i} A:{i}:0 B:0:{i}\nSUMMARY 1 t1 own{i}\n"
-      write_bytes_until("client-{i}", requests, 10s, reply => reply.contains("stretch"))
-        .bytes()
-        .utf8_lossy()
-    }))
-
-    for i, reply in replies {
-      expect reply == "OK 0\nOK 0\nOK 2\ntrips 2 0\nstretch A B {3 + i} 2 3\n"
-    }
+  check_overlapping_calls("SUMMARY 1", own => {
+    "OK 2\ntrips 2 0\nstretch A B {3 + own} 2 {max(3, own)}"
   })
 }

@@ -1,9 +1,8 @@
 // TRAVEL.
-import tasks
-import server/scenarios { power_loss, set_disk_fault, start, write_bytes_until }
+import server/scenarios { power_loss, set_disk_fault, start }
 import ./helpers {
-  loop_route, loop_trip, receive, save, send, send_stalled_trip, short_result, short_route,
-  short_trip, town_route, town_trip, with_server, with_town,
+  check_overlapping_calls, loop_route, loop_trip, receive, save, send, send_stalled_trip,
+  short_result, short_route, short_trip, town_route, town_trip, with_server, with_town,
 }
 
 with scenarios
@@ -125,19 +124,9 @@ test "TRAVEL waits for its running trips, even off the route, and holds up nobod
 }
 
 test "when clients send and measure overlapping trips at once, each trip counts once" {
-  with_server(() => {
-    replies = simulate(only: [], () => tasks.map_index(3, i => {
-      sent = "{short_route}\n{short_trip}\nTRIP own{i} A:{i}:0 B:0:{i}\n"
-      requests = "{sent}TRAVEL r1 1 500 t1 own{i}\n"
-      write_bytes_until("client-{i}", requests, 10s, reply => reply.contains("pair"))
-        .bytes()
-        .utf8_lossy()
-    }))
-
-    for i, reply in replies {
-      riders = 3 + i
-      figures = "total {riders} {riders * 100} 100\nband 0 500 {riders}\npair 1 2 A B {riders} 100"
-      expect reply == "OK 0\nOK 0\nOK 0\nOK 4\ntrips 2 0 0\n{figures}\n"
-    }
+  check_overlapping_calls("TRAVEL r1 1 500", own => {
+    riders = 3 + own
+    figures = "total {riders} {riders * 100} 100\nband 0 500 {riders}\npair 1 2 A B {riders} 100"
+    "OK 4\ntrips 2 0 0\n{figures}"
   })
 }
