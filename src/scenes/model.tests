@@ -47,17 +47,30 @@ fn model_result(id: Id, trip: ModelTrip) -> Text {
   model_reply(lines)
 }
 
-fn model_summary(sent: Map<Id, ModelTrip>, top: Top, ids: [Id]) -> Text {
-  var seen = Set<Id>(), accepted = List<ModelTrip>(), rejected = List<Text>()
+// The trips that a request names, each once, and the lines for those that are rejected.
+data Named { accepted: List<(Id, ModelTrip)> = [], rejected: List<Text> = [] }
+
+data Missing { id: Id }
+
+fn model_named(sent: Map<Id, ModelTrip>, ids: [Id]) -> Named {
+  var seen = Set<Id>(), named = Named {}
   for id in ids {
-    trip = sent.get(id) else return "ERR missing {id.name}"
+    trip = sent.get(id) else fail Missing { id }
     if not seen.add(id) { continue }
     if trip.is_rejected() {
-      rejected.push("rejected {id.name} {trip.needed()} 2")
+      named.rejected.push("rejected {id.name} {trip.needed()} 2")
     } else {
-      accepted.push(trip)
+      named.accepted.push((id, trip))
     }
   }
+
+  named
+}
+
+fn model_summary(sent: Map<Id, ModelTrip>, top: Top, ids: [Id]) -> Text {
+  named = model_named(sent, ids) catch missing { return "ERR missing {missing.id.name}" }
+  accepted = named.accepted.map(((_, trip)) => trip)
+  rejected = named.rejected
 
   var stretches = List<(Int, Text)>()
   for from in Place.all {
@@ -92,6 +105,29 @@ fn model_fit(route: ModelRoute, trip: ModelTrip) -> (Int, Int, Int)? {
   fits.min()
 }
 
+// What TRAVEL and PROFILE both make of the trips that they name.
+data OnRoute {
+  trip_count: Int,               // of those that are accepted and fit
+  rides: List<(Int, Int, Int)>,  // its trip's `model_fit`, for each rider
+  heading: Text,
+  left_out: List<Text>,
+}
+
+fn model_on_route(named: Named, route: ModelRoute) -> OnRoute {
+  var trip_count = 0, rides = List<(Int, Int, Int)>(), off_route = List<Text>()
+  for (id, trip) in named.accepted {
+    if model_fit(route, trip) is some(ride) {
+      trip_count += 1
+      rides.grow_by(trip.load(), ride)
+    } else {
+      off_route.push("off_route {id.name}")
+    }
+  }
+
+  heading = "trips {trip_count} {named.rejected.size} {off_route.size}"
+  OnRoute { trip_count, rides, heading, left_out: named.rejected + off_route }
+}
+
 fn model_travel(
   sent: Map<Id, ModelTrip>,
   route: ModelRoute,
@@ -99,27 +135,12 @@ fn model_travel(
   band: Metres,
   ids: [Id],
 ) -> Text {
-  var seen = Set<Id>(), counted = 0, rejected = List<Text>(), off_route = List<Text>()
-  var rides = List<(Int, Int, Int)>()  // one for each rider
-  for id in ids {
-    trip = sent.get(id) else return "ERR missing {id.name}"
-    if not seen.add(id) { continue }
-    if trip.is_rejected() {
-      rejected.push("rejected {id.name} {trip.needed()} 2")
-    } else if model_fit(route, trip) is some(ride) {
-      counted += 1
-      rides.grow_by(trip.load(), ride)
-    } else {
-      off_route.push("off_route {id.name}")
-    }
-  }
+  named = model_named(sent, ids) catch missing { return "ERR missing {missing.id.name}" }
+  OnRoute { rides, heading, left_out, .. } = model_on_route(named, route)
 
   metres = rides.sum(ride => ride.0)
   mean = if rides.is_empty() { 0.0 } else { (F64(metres) / F64(rides.size)).round() }
-  var lines: List<Text> = [
-    "trips {counted} {rejected.size} {off_route.size}",
-    "total {rides.size} {metres} {mean}",
-  ]
+  var lines: List<Text> = [heading, "total {rides.size} {metres} {mean}"]
   for i in 0..=model_length(route, 0, route.size) {
     riders = rides.count(ride => i * band <= ride.0 < (i + 1) * band)
     if riders > 0 { lines.push("band {i * band} {(i + 1) * band} {riders}") }
@@ -131,41 +152,30 @@ fn model_travel(
     (-riders, from, to, "pair {from + 1} {to + 1} {names} {riders} {length}")
   })
 
-  model_reply(lines + pairs.sorted().first_items(top).map(it => it.3) + rejected + off_route)
+  model_reply(lines + pairs.sorted().first_items(top).map(it => it.3) + left_out)
 }
 
 fn model_profile(sent: Map<Id, ModelTrip>, route: ModelRoute, ids: [Id]) -> Text {
-  var seen = Set<Id>(), counted = 0, rejected = List<Text>(), off_route = List<Text>()
-  var boarded_at = List<Int>(), left_at = List<Int>()  // a place for each rider
-  for id in ids {
-    trip = sent.get(id) else return "ERR missing {id.name}"
-    if not seen.add(id) { continue }
-    if trip.is_rejected() {
-      rejected.push("rejected {id.name} {trip.needed()} 2")
-    } else if model_fit(route, trip) is some((_, from, to)) {
-      counted += 1
-      boarded_at.grow_by(trip.load(), from)
-      left_at.grow_by(trip.load(), to)
-    } else {
-      off_route.push("off_route {id.name}")
-    }
-  }
+  named = model_named(sent, ids) catch missing { return "ERR missing {missing.id.name}" }
+  OnRoute { trip_count, rides, heading, left_out } = model_on_route(named, route)
+  boarded_at = rides.map(((_, from, _)) => from)
+  left_at = rides.map(((_, _, to)) => to)
 
-  var lines: List<Text> = ["trips {counted} {rejected.size} {off_route.size}"]
-  if counted > 0 {
+  var lines: List<Text> = [heading]
+  if trip_count > 0 {
     for at, (place, _) in route {
-      on = model_average_up_to(at, boarded_at, counted)
-      off = model_average_up_to(at, left_at, counted)
+      on = model_average_up_to(at, boarded_at, trip_count)
+      off = model_average_up_to(at, left_at, trip_count)
       figures = [
-        on - model_average_up_to(at - 1, boarded_at, counted),
-        off - model_average_up_to(at - 1, left_at, counted),
+        on - model_average_up_to(at - 1, boarded_at, trip_count),
+        off - model_average_up_to(at - 1, left_at, trip_count),
         on - off,
       ]
       lines.push("stop {at + 1} {place.name} {figures.map(it => it.to_fixed(1)).join(" ")}")
     }
   }
 
-  model_reply(lines + rejected + off_route)
+  model_reply(lines + left_out)
 }
 
 fn model_average_up_to(last: Int, places: [Int], trip_count: Int) -> F64 {
