@@ -1,8 +1,6 @@
 #!/usr/bin/env python3
 """Checks that separate servers give the same trip the same result, whatever they were sent first."""
-import contextlib
-
-from run import Client, send_trips, start_server
+from harness import Client, running_server, send_trips
 
 COUNTS = {
     "t": "A:1:0 B:1:0 C:0:1 D:0:1",
@@ -12,16 +10,6 @@ COUNTS = {
 TRIPS = {f"{prefix}{i}": stops for prefix, stops in COUNTS.items() for i in range(1000)}
 
 
-@contextlib.contextmanager
-def running_until_killed(data):
-    server = start_server(data)
-    try:
-        yield
-    finally:
-        server.kill()
-        server.wait()
-
-
 def results():
     client = Client()
     return {trip_id: client.call(f"RESULT {trip_id}") for trip_id in TRIPS}
@@ -29,15 +17,15 @@ def results():
 
 def main():
     requests = [f"TRIP {trip_id} {stops}" for trip_id, stops in TRIPS.items()]
-    with running_until_killed("first"):
+    with running_server("first"):
         send_trips(requests)
         wanted = results()
-    with running_until_killed("second"):
+    with running_server("second"):
         send_trips(requests[::-1])
         assert results() == wanted
 
     for data in "first", "second":
-        with running_until_killed(data):
+        with running_server(data):
             assert results() == wanted
 
 

@@ -1,54 +1,9 @@
 #!/usr/bin/env python3
-"""Runs the built server, for what a simulation can't show: real sockets, and work that takes time.
-
-The test runner sets PROGRAM and PORT, and starts this in an empty folder.
-"""
-import os
+"""Runs TRIP, RESULT and SUMMARY on the built server, with real sockets and the largest inputs."""
 import random
 import socket
-import subprocess
 
-PORT = int(os.environ["PORT"])
-
-
-def start_server(data="data"):
-    command = [os.environ["PROGRAM"], "--listen", f"127.0.0.1:{PORT}", "--data", data]
-    server = subprocess.Popen(command, stdout=subprocess.PIPE, text=True)
-    assert server.stdout.readline().startswith("listening on")
-    return server
-
-
-class Client:
-    def __init__(self):
-        self.socket = socket.create_connection(("127.0.0.1", PORT), timeout=120)
-        self.input = self.socket.makefile()
-
-    def send(self, *requests):
-        self.socket.sendall("".join(f"{request}\n" for request in requests).encode())
-
-    def reply(self):
-        heading = self.input.readline()
-        assert heading.startswith("OK "), heading
-        return [self.input.readline().strip() for _ in range(int(heading[3:]))]
-
-    def call(self, request):
-        self.send(request)
-        return self.reply()
-
-
-def trip_request(trip_id, boardings, exits):
-    """Names each stop by its position, padded to the longest name that's allowed."""
-    stops = (f"{stop:064}:{on}:{off}" for stop, (on, off) in enumerate(zip(boardings, exits)))
-    return f"TRIP {trip_id} {' '.join(stops)}"
-
-
-def send_trips(requests):
-    """Sends them on several connections, so that many are saved at once."""
-    clients = [Client() for _ in range(50)]
-    for i, client in enumerate(clients):
-        client.send(*requests[i::50])
-    for i, client in enumerate(clients):
-        assert all(client.reply() == [] for _ in requests[i::50])
+from harness import LARGEST, Client, miscounted_trip, running_server, send_trips, trip_request
 
 
 def check_accepted(lines, counted_boardings, counted_exits):
@@ -70,16 +25,6 @@ def check_accepted(lines, counted_boardings, counted_exits):
     return loads
 
 
-def miscounted_trip(rng, stop_count):
-    """Returns the counts of 150 riders, from counters that miss 3% of them."""
-    boardings, exits = [0] * stop_count, [0] * stop_count
-    for _ in range(150):
-        origin, destination = sorted(rng.sample(range(stop_count), 2))
-        boardings[origin] += rng.random() > 0.03
-        exits[destination] += rng.random() > 0.03
-    return boardings, exits
-
-
 def test_summary_agrees_with_results():
     rng = random.Random(1)
     trips = {f"day-{i}": miscounted_trip(rng, 30) for i in range(50)}
@@ -96,26 +41,6 @@ def test_summary_agrees_with_results():
     assert summary == ["trips 50 0"] + [
         f"stretch {at:064} {at + 1:064} {sum(loads[at])} 50 {max(loads[at])}" for at in busiest
     ]
-
-
-# The most stops and the largest counts, with nearly as much correction as is allowed.
-LARGEST = ([999] * 137 + [0] * 113, [0] * 137 + [999] * 113)
-LARGEST_IDS = [f"large-{i}" for i in range(24)]
-
-
-def send_largest_trips():
-    client = Client()
-    for trip_id in LARGEST_IDS:
-        assert client.call(trip_request(trip_id, *LARGEST)) == []
-
-
-def test_largest_trips_finish():
-    client = Client()
-    client.send(f"SUMMARY 1 {' '.join(LARGEST_IDS)}", f"RESULT {LARGEST_IDS[-1]}")
-    client.socket.shutdown(socket.SHUT_WR)  # as netcat does at the end of its input
-    peak = 137 * 999
-    assert client.reply() == ["trips 24 0", f"stretch {136:064} {137:064} {24 * peak} 24 {peak}"]
-    check_accepted(client.reply(), *LARGEST)
 
 
 def test_longest_summary_request():
@@ -147,24 +72,34 @@ def test_oversized_requests_are_refused():
     assert client.input.read() == "ERR too_many_stretches\nERR too_long\n"
 
 
+def test_largest_trips_finish_after_a_kill():
+    ids = [f"large-{i}" for i in range(24)]
+    with running_server():
+        client = Client()
+        for trip_id in ids:
+            assert client.call(trip_request(trip_id, *LARGEST)) == []
+
+    with running_server() as server:
+        client = Client()
+        client.send(f"SUMMARY 1 {' '.join(ids)}", f"RESULT {ids[-1]}")
+        client.socket.shutdown(socket.SHUT_WR)  # as netcat does at the end of its input
+        peak = 137 * 999
+        busiest = f"stretch {136:064} {137:064} {24 * peak} 24 {peak}"
+        assert client.reply() == ["trips 24 0", busiest]
+        check_accepted(client.reply(), *LARGEST)
+
+        server.terminate()
+        assert server.wait(30) == 0
+
+
 def main():
-    server = start_server()
-    try:
+    with running_server():
         test_summary_agrees_with_results()
         test_longest_summary_request()
         test_batch_sent_before_reading()
         test_oversized_requests_are_refused()
 
-        send_largest_trips()
-        server.kill()
-        server.wait()
-        server = start_server()
-        test_largest_trips_finish()
-
-        server.terminate()
-        assert server.wait(30) == 0
-    finally:
-        server.kill()
+    test_largest_trips_finish_after_a_kill()
 
 
 if __name__ == "__main__":

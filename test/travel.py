@@ -7,9 +7,7 @@ import re
 import select
 import time
 
-from run import LARGEST, Client, miscounted_trip, send_trips, start_server, trip_request
-
-MONTH_IDS = [f"month-{i:058}" for i in range(10_000)]
+from harness import LARGEST, Client, miscounted_trip, running_server, send_trips, trip_request
 
 
 def send_even_route(name, stop_count):
@@ -68,16 +66,23 @@ def test_travel_and_profile_agree_with_results():
     assert client.call(f"PROFILE loop {' '.join(ids)}") == profile
 
 
-def test_longest_travel_request():
+def send_month():
+    """Sends the route `month` and 10,000 trips along it, and returns their ids once they finish."""
     rng = random.Random(3)
     trips = [miscounted_trip(rng, 40) for _ in range(100)]
-    send_trips([trip_request(trip_id, *trips[i % 100]) for i, trip_id in enumerate(MONTH_IDS)])
+    ids = [f"month-{i:058}" for i in range(10_000)]
+    send_trips([trip_request(trip_id, *trips[i % 100]) for i, trip_id in enumerate(ids)])
     send_even_route("month", 40)
+    assert Client().call(f"SUMMARY 1 {' '.join(ids)}")[0] == "trips 10000 0"
+    return ids
+
+
+def test_longest_travel_request(month_ids):
     client = Client()
-    stretches = client.call(f"SUMMARY 39 {' '.join(MONTH_IDS)}")[1:]
+    stretches = client.call(f"SUMMARY 39 {' '.join(month_ids)}")[1:]
 
     started = time.monotonic()
-    rows = [line.split() for line in client.call(f"TRAVEL month 50000 500 {' '.join(MONTH_IDS)}")]
+    rows = [line.split() for line in client.call(f"TRAVEL month 50000 500 {' '.join(month_ids)}")]
     assert time.monotonic() - started < 5
 
     riders, metres = int(rows[1][1]), int(rows[1][2])
@@ -87,31 +92,35 @@ def test_longest_travel_request():
     assert riders == sum(int(row[5]) for row in rows if row[0] == "pair")
 
 
-def test_longest_profile_request():
-    """It uses the trips of the longest TRAVEL."""
+def test_longest_profile_request(month_ids):
     client = Client()
     boardings, exits = collections.Counter(), collections.Counter()
-    for trip_id in MONTH_IDS:
+    for trip_id in month_ids:
         for at, row in enumerate(map(str.split, client.call(f"RESULT {trip_id}")[1:41])):
             boardings[at] += int(row[3])
             exits[at] += int(row[4])
 
     started = time.monotonic()
-    profile = client.call(f"PROFILE month {' '.join(MONTH_IDS)}")
+    profile = client.call(f"PROFILE month {' '.join(month_ids)}")
     assert time.monotonic() - started < 5
     check_profile(profile, [f"{stop:064}" for stop in range(40)], 10_000, boardings, exits)
 
 
-def check_nobody_is_held_up(command, ids, client_count):
-    """A new client from the same address is served before any of the large calls is answered."""
+def check_nobody_is_held_up(command, ids, client_count, new_id):
+    """A new client from the same address is served before any of the large calls is answered.
+
+    It sends a trip as `new_id`, which has to be unused, so that it's saved and analyzed.
+    """
+    assert Client().refusal(f"RESULT {new_id}") == f"ERR missing {new_id}"
+
     heavy = []
     for _ in range(client_count):
         heavy.append(Client())
         heavy[-1].send(f"{command} {' '.join(ids)}")
 
-    client, trip_id = Client(), f"beside-{client_count}"
-    assert client.call(trip_request(trip_id, [1, 0], [0, 1])) == []
-    assert client.call(f"TRAVEL long 1 1 {trip_id}")[1] == "total 1 100 100"
+    client = Client()
+    assert client.call(trip_request(new_id, [1, 0], [0, 1])) == []
+    assert client.call(f"TRAVEL long 1 1 {new_id}")[1] == "total 1 100 100"
     answered = select.select([client.socket for client in heavy], [], [], 0)[0]
     assert answered == [], f"{len(answered)} of {client_count} finished first"
 
@@ -119,25 +128,25 @@ def check_nobody_is_held_up(command, ids, client_count):
         assert client.reply()[0] == f"trips {len(ids)} 0 0"
 
 
-def test_large_calls_hold_up_nobody():
+def test_large_calls_hold_up_nobody(month_ids):
     ids = [f"crowded-{i}" for i in range(300)]
     send_trips([trip_request(trip_id, *LARGEST) for trip_id in ids])
     send_even_route("long", 250)
     assert Client().call(f"TRAVEL long 1 1 {' '.join(ids)}")[1].split()[1] == str(300 * 137 * 999)
 
-    check_nobody_is_held_up("TRAVEL long 50000 1", ids + MONTH_IDS[:9_700], 4)
-    check_nobody_is_held_up("PROFILE long", ids + MONTH_IDS[:9_700], 5)
+    named = ids + month_ids[:9_700]
+    check_nobody_is_held_up("TRAVEL long 50000 1", named, client_count=4, new_id="beside-travel")
+    check_nobody_is_held_up("PROFILE long", named, client_count=5, new_id="beside-profile")
 
 
 def main():
-    server = start_server()
-    try:
+    with running_server():
         test_travel_and_profile_agree_with_results()
-        test_longest_travel_request()
-        test_longest_profile_request()
-        test_large_calls_hold_up_nobody()
-    finally:
-        server.kill()
+
+        month_ids = send_month()
+        test_longest_travel_request(month_ids)
+        test_longest_profile_request(month_ids)
+        test_large_calls_hold_up_nobody(month_ids)
 
 
 if __name__ == "__main__":
