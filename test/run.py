@@ -2,8 +2,11 @@
 """Runs TRIP, RESULT and SUMMARY on the built server, with real sockets and the largest inputs."""
 import random
 import socket
+import subprocess
 
-from harness import LARGEST, Client, miscounted_trip, running_server, send_trips, trip_request
+from harness import (
+    LARGEST, PROGRAM, Client, miscounted_trip, running_server, send_trips, trip_request
+)
 
 
 def check_accepted(lines, counted_boardings, counted_exits):
@@ -92,6 +95,21 @@ def test_largest_trips_finish_after_a_kill():
         assert server.wait(30) == 0
 
 
+def exit_code(*options):
+    command = [PROGRAM, "--listen", "127.0.0.1:0", *options]
+    return subprocess.run(command, capture_output=True, timeout=60).returncode
+
+
+def test_exit_codes():
+    with running_server("in-use"):
+        client = Client()
+        assert client.call("TRIP z A:3:0 B:0:3") == []
+        assert exit_code("--data", "in-use") == 3
+        assert client.call("RESULT z")[0] == "accepted z 0"
+
+    assert exit_code("--unknown") == 2
+
+
 def main():
     with running_server():
         test_summary_agrees_with_results()
@@ -100,6 +118,7 @@ def main():
         test_oversized_requests_are_refused()
 
     test_largest_trips_finish_after_a_kill()
+    test_exit_codes()
 
 
 if __name__ == "__main__":

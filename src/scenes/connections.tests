@@ -89,3 +89,57 @@ test "a line that never ends isn't run" {
     expect send("client", "RESULT t1") == "ERR missing t1"
   })
 }
+
+test "a line that looks like HTTP closes the connection, but only if it's the first" {
+  with_server(() => {
+    reply = write_bytes("browser", "SUMMARY 1 HTTP/1.1\n", 1s)
+    expect reply.bytes() == "" and reply.is_closed()
+
+    expect send("analyst", "\nSUMMARY 1 HTTP/1.1") == "ERR missing HTTP/1.1"
+    expect send("analyst", "RESULT zz") == "ERR missing zz"
+  })
+}
+
+test "a blank line may be 1 MiB long, and no longer" {
+  with_server(() => {
+    expect send("client", "{" ".repeat(1_048_576)}\nRESULT zz") == "ERR missing zz"
+
+    reply = write_bytes("client", "{" ".repeat(1_048_577)}\n", 10s)
+    expect reply.bytes() == "ERR too_long\n" and reply.is_closed()
+  })
+}
+
+// Expects the server to say nothing, and to close the connection within two seconds of `time`.
+fn expect_closed_after(connection: Str, time: Duration) {
+  before = write_bytes(connection, "", time - 2s)
+  expect before.bytes() == "" and not before.is_closed()
+
+  after = write_bytes(connection, "", 4s)
+  expect after.bytes() == "" and after.is_closed()
+}
+
+test "a connection is closed after five idle minutes" {
+  with_server(() => {
+    expect send("client", "RESULT zz") == "ERR missing zz"
+    expect_closed_after("client", 5m)
+  })
+}
+
+test "a blank line keeps a connection from being idle" {
+  with_server(() => {
+    expect send("client", "RESULT zz") == "ERR missing zz"
+    wait(4m)
+    reply = write_bytes("client", "\n", 90s)
+    expect reply.bytes() == "" and not reply.is_closed()
+    expect send("client", "RESULT zz") == "ERR missing zz"
+  })
+}
+
+test "a request that takes over a minute to arrive closes the connection, and isn't run" {
+  with_server(() => {
+    expect send("slow", "RESULT zz") == "ERR missing zz"
+    expect write_bytes("slow", "TRIP slow A:1:0 B:0:1", 100ms).bytes() == ""
+    expect_closed_after("slow", 1m)
+    expect send("client", "RESULT slow") == "ERR missing slow"
+  })
+}

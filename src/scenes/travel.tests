@@ -78,6 +78,22 @@ test "a stop that could be at either of two places is put at the earlier" {
   })
 }
 
+test "even a stop that nobody used needs a later place on the route" {
+  with_server(() => {
+    save(["ROUTE ring A:0 B:500 A:1200", "TRIP g1 A:3:0 X:0:0 B:0:3"])
+    save(["TRIP g2 A:1:0 B:0:0 A:0:0 B:0:1", "TRIP g3 A:2:0 B:0:0 A:0:2"])
+    expect send("client", "TRAVEL ring 5 1000 g2 g3 g1") == """
+      OK 6
+      trips 1 0 2
+      total 2 2400 1200
+      band 1000 2000 2
+      pair 1 3 A A 2 1200
+      off_route g2
+      off_route g1
+      """
+  })
+}
+
 test "an empty trip is counted, and its mean is 0" {
   with_town(() => {
     save([loop_trip])

@@ -3,7 +3,7 @@ import tasks
 import server/scenarios {
   checkpoint, close, power_loss, send_sigterm, set_disk_fault, start, wait, write_bytes,
 }
-import ./helpers { receive, send, send_stalled_trip, short_result, short_trip, with_server }
+import ./helpers { receive, save, send, send_stalled_trip, short_result, short_trip, with_server }
 
 with scenarios
 
@@ -16,6 +16,17 @@ test "a confirmed trip can be sent again, but not replaced, even after a power f
     start([])
     expect send("after", "TRIP t1 A:4:0 B:0:4") == "ERR exists t1"
     expect send("after", "TRIP t1 A:3:0 B:0:3") == "OK 0"
+  })
+}
+
+test "leading zeros make no difference to a trip, but capitals do" {
+  with_server(() => {
+    save(["TRIP z A:3:0 B:0:3", "TRIP z A:003:00 B:0:03"])
+    expect send("client", "TRIP z a:3:0 B:0:3") == "ERR exists z"
+    expect send("client", "RESULT Z") == "ERR missing Z"
+
+    reply = write_bytes("client", "result z\n", 1s)
+    expect reply.bytes() == "ERR unknown\n" and reply.is_closed()
   })
 }
 
@@ -66,6 +77,32 @@ test "a result has the corrected counts, the loads and the rides" {
       ride 1 4 5
       ride 2 3 1
       ride 2 4 2
+      """
+  })
+}
+
+test "a trip that falls short at two stops has each shortfall shared afresh" {
+  with_server(() => {
+    save(["TRIP f1 A:20:0 B:20:22 C:0:22", "TRIP f2 A:22:0 B:22:20 C:0:20"])
+    expect send("client", "RESULT f1") == """
+      OK 7
+      accepted f1 4
+      stop 1 A 23 0 23
+      stop 2 B 21 22 22
+      stop 3 C 0 22 0
+      ride 1 2 22
+      ride 1 3 1
+      ride 2 3 21
+      """
+    expect send("client", "RESULT f2") == """
+      OK 7
+      accepted f2 4
+      stop 1 A 22 0 22
+      stop 2 B 22 21 23
+      stop 3 C 0 23 0
+      ride 1 2 21
+      ride 1 3 1
+      ride 2 3 22
       """
   })
 }
