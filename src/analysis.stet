@@ -2,7 +2,7 @@
 import random
 import xxh
 import ./counts { Counts, max_total }
-import ./distances { distance, least_correction }
+import ./correction_sizes { correction_size, least_correction }
 import ./repair { TooMuchCorrection }
 import ./travel { TravelTable }
 import ./trips { TripId }
@@ -16,7 +16,7 @@ pub spec fn is_right_to_accept(counted: Counts, corrected: Counts, rides: Travel
   least_correction(counted) <= allowance(counted)
     and corrected.boardings.size == counted.boardings.size
     and corrected.is_possible()
-    and distance(counted, corrected) == least_correction(counted)
+    and correction_size(counted, corrected) == least_correction(counted)
     and rides.matches(corrected)
 }
 

@@ -1,5 +1,5 @@
 // How many people got on and off at each stop of one trip.
-import ./distances { distance }
+import ./correction_sizes { correction_size }
 
 // The analysis is proved not to overflow for up to this many boardings plus exits, which is far
 // more than a trip may have.
@@ -55,7 +55,7 @@ expect Counts { boardings: [3, 0, 2, 0], exits: [0, 4, 0, 1] }.loads() == [3, -1
 // Returns how many boardings and exits were added or removed to make `corrected`.
 pub fn Counts.changes_to(self, corrected: Counts) -> Int {
   require corrected.stop_count() == @stop_count()
-  claim result == distance(self, corrected)
+  claim result == correction_size(self, corrected)
 
   var changes = 0
   for stop in 0..@stop_count() {

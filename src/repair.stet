@@ -5,7 +5,7 @@
 // and boardings at the last.
 import random
 import ./counts { Counts, max_total }
-import ./distances { distance, distance_before, least_correction, shortfall }
+import ./correction_sizes { correction_size, correction_size_before, least_correction, shortfall }
 
 const allowed_percent = 10
 const always_allowed = 2  // Otherwise one missed person would reject a quiet trip.
@@ -21,9 +21,9 @@ pub fn correct(counted: Counts, seed: u64) -> Counts {
     result.is_possible() and result.boardings.size == counted.boardings.size
   }
 
-  // **Small corrections.** See `none_is_closer` for why nothing smaller would do.
+  // **Small corrections.** See `none_is_smaller` for why nothing smaller would do.
   spec least = least_correction(counted)
-  claim if succeeds { distance(counted, result) == least }
+  claim if succeeds { correction_size(counted, result) == least }
   claim fails == (least > 2 and 10 * least > counted.boardings.sum() + counted.exits.sum())
   claim if fails TooMuchCorrection(reason) {
     reason.needed == least and reason.allowed == max(counted.total() / 10, 2)
@@ -38,7 +38,7 @@ pub fn correct(counted: Counts, seed: u64) -> Counts {
   boarded = with_missed_boardings(trimmed, edit rng)
   corrected = with_missed_exits(boarded, edit rng)
   proof trimming_lowers_shortfall(counted, trimmed, counted.boardings.size)
-  proof distance_from_totals(counted, trimmed, corrected, counted.boardings.size)
+  proof correction_size_from_totals(counted, trimmed, corrected, counted.boardings.size)
   corrected
 }
 
@@ -217,17 +217,24 @@ proof fn trimming_lowers_shortfall(counted: Counts, trimmed: Counts, end: Int) {
   if end > 1 { trimming_lowers_shortfall(counted, trimmed, end - 1) }
 }
 
-// Trimming only lowers counts, and the rest only raises others, so the totals give the distance.
-proof fn distance_from_totals(counted: Counts, trimmed: Counts, corrected: Counts, end: Int) {
+// Trimming only lowers counts, and the rest only raises others, so the totals give the size.
+proof fn correction_size_from_totals(
+  counted: Counts,
+  trimmed: Counts,
+  corrected: Counts,
+  end: Int,
+) {
   require is_trimmed(counted, trimmed), 0 <= end <= counted.boardings.size
   require is_raised(trimmed.boardings, corrected.boardings, 0, counted.boardings.size - 1)
   require is_raised(trimmed.exits, corrected.exits, 1, counted.boardings.size)
 
   spec removed = total_before(counted, end) - total_before(trimmed, end)
   spec added = total_before(corrected, end) - total_before(trimmed, end)
-  claim distance_before(counted, corrected, end) == removed + added
+  claim correction_size_before(counted, corrected, end) == removed + added
 
-  if end > 0 { distance_from_totals(counted, trimmed, corrected, end - 1) }
+  if end > 0 {
+    correction_size_from_totals(counted, trimmed, corrected, end - 1)
+  }
 }
 
 spec fn total_before(counts: Counts, end: Int) -> Int {

@@ -4,7 +4,7 @@
 // the counts that were sent, and not read from its saved result.
 import ./analysis { Analysis, allowance }
 import ./counts { Counts }
-import ./distances { least_correction }
+import ./correction_sizes { least_correction }
 import ./routes { Route }
 import ./state { State }
 import ./summary { RankedStretch }

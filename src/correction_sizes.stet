@@ -2,11 +2,13 @@
 import ./counts { Counts }
 
 // How many boardings and exits have to be added or removed to turn `a` into `b`.
-pub spec fn distance(a: Counts, b: Counts) -> Int { distance_before(a, b, a.boardings.size) }
+pub spec fn correction_size(a: Counts, b: Counts) -> Int {
+  correction_size_before(a, b, a.boardings.size)
+}
 
-pub spec fn distance_before(a: Counts, b: Counts, end: Int) -> Int {
+pub spec fn correction_size_before(a: Counts, b: Counts, end: Int) -> Int {
   if end <= 0 or end > a.boardings.size or end > b.boardings.size { return 0 }
-  distance_before(a, b, end - 1)
+  correction_size_before(a, b, end - 1)
     + (a.boardings[end - 1] - b.boardings[end - 1]).abs()
     + (a.exits[end - 1] - b.exits[end - 1]).abs()
 }
@@ -27,25 +29,25 @@ pub spec fn least_correction(counts: Counts) -> Int {
   missed_boardings + missed_exits
 }
 
-// No possible counts are closer to what was counted than `least_correction` says.
-pub proof fn none_is_closer(counted: Counts, other: Counts) {
+// No correction that makes the counts possible is smaller than `least_correction` says.
+pub proof fn none_is_smaller(counted: Counts, other: Counts) {
   require other.boardings.size == counted.boardings.size and other.is_possible()
-  claim distance(counted, other) >= least_correction(counted)
+  claim correction_size(counted, other) >= least_correction(counted)
 
-  none_is_closer_before(counted, other, counted.boardings.size)
+  none_is_smaller_before(counted, other, counted.boardings.size)
 }
 
 // The changes so far have paid for the shortfall, and for the difference between the two loads.
-proof fn none_is_closer_before(counted: Counts, other: Counts, end: Int) {
+proof fn none_is_smaller_before(counted: Counts, other: Counts, end: Int) {
   require other.boardings.size == counted.boardings.size and other.is_possible()
   require 0 <= end <= counted.boardings.size
 
   spec load = counted.load_after(end - 1) + shortfall(counted, end)
-  claim distance_before(counted, other, end)
+  claim correction_size_before(counted, other, end)
     >= shortfall(counted, end) + (load - other.load_after(end - 1)).abs()
 
   if end > 0 {
-    none_is_closer_before(counted, other, end - 1)
+    none_is_smaller_before(counted, other, end - 1)
     prove other.staying_at(end - 1) >= 0
   }
 }
