@@ -81,8 +81,8 @@ You can send up to 16 MiB of requests before you read any reply, or less while t
 | `RESULT id` | `accepted id corrections`, then `stop number name boardings exits load` for each stop, and `ride from to riders` for each pair of stop numbers that has riders. Or just `rejected id needed allowed` |
 | `SUMMARY top id …` | `trips accepted rejected`, then `stretch from to riders passes peak` for each of the `top` busiest, and `rejected id needed allowed` for each rejected trip |
 | `ROUTE name stop:metres …` | None. The route is on disk, and it's safe to send the same one again |
-| `TRAVEL route top band id …` | `trips counted rejected off_route` and `total riders metres mean`. Then `band from to riders` for each band that has riders, shortest first, and `pair from_place to_place from_name to_name riders length` for each of the `top` pairs of places with most riders. Then `rejected id needed allowed` for each rejected trip, and `off_route id` for each accepted one that doesn't fit |
-| `PROFILE route id …` | `trips counted rejected off_route`. Then, if any trip was counted, `stop place name boardings exits load` for every place on the route, in driving order. Then the `rejected` and `off_route` lines, as for `TRAVEL` |
+| `TRAVEL route top band id …` | `trips included rejected off_route` and `total riders metres mean`. Then `band from to riders` for each band that has riders, shortest first, and `pair from_place to_place from_name to_name riders length` for each of the `top` pairs of places with most riders. Then `rejected id needed allowed` for each rejected trip, and `off_route id` for each accepted one that doesn't fit |
+| `PROFILE route id …` | `trips included rejected off_route`. Then, if any trip was included, `stop place name boardings exits load` for every place on the route, in driving order. Then the `rejected` and `off_route` lines, as for `TRAVEL` |
 
 `allowed` is a tenth of the counted boardings plus exits, rounded down, or 2 if that's more. A stretch goes in one direction, and is ranked by its riders, added up over the summary's trips. `load` is how many are aboard as the bus leaves. `passes` is how many times a bus drove the stretch, and `peak` is the most that one carried on it.
 
@@ -122,12 +122,12 @@ A route's places are numbered from 1, and several may have the same name. A trip
 
 If a trip fits in several ways, as it can on a loop, `TRAVEL` takes the one with the shortest distance from its first stop to its last, and of those, the one that puts each stop earliest (src/fitting.stet). **That's a guess,** since the stops' names can't show which way the bus really went, and no reply marks it.
 
-Only accepted trips that fit are counted, with exactly the rides that `RESULT` lists. A rejected trip is only rejected, whether or not it fits. A ride's length is the distance between its two places. `metres` adds up every rider's ride, and `mean` is metres per rider, to the nearest whole number with halves up, or 0 with no riders. Bands start at 0 and are `band` wide, and include `from` but not `to`. Equally busy pairs go by `from_place` and then `to_place`, and pairs with no riders are left out.
+Only accepted trips that fit are included, with exactly the rides that `RESULT` lists. A rejected trip is only rejected, whether or not it fits. A ride's length is the distance between its two places. `metres` adds up every rider's ride, and `mean` is metres per rider, to the nearest whole number with halves up, or 0 with no riders. Bands start at 0 and are `band` wide, and include `from` but not `to`. Equally busy pairs go by `from_place` and then `to_place`, and pairs with no riders are left out.
 
 The bands and pairs rest on the estimate of who rode where. The totals only rest on the corrected counts and the fit.
 
 ## The average trip
-`PROFILE` waits for, fits and counts its trips just as `TRAVEL` does. At each place, `boardings` and `exits` are the counted trips' corrected counts there, added up and divided by the number of counted trips. A counted trip that didn't stop there adds 0, and is still among those divided by. **So short trips lower the averages at places that they never reach.**
+`PROFILE` waits for, fits and includes its trips just as `TRAVEL` does. At each place, `boardings` and `exits` are the included trips' corrected counts there, added up and divided by the number of included trips. An included trip that didn't stop there adds 0, and is still among those divided by. **So short trips lower the averages at places that they never reach.**
 
 Every figure has one decimal, and `load` is the boardings shown so far less the exits shown so far.
 
@@ -158,16 +158,16 @@ These proofs, and those of the replies below, trust the store library to read ba
 - It's refused for too many stretches exactly when there are over 10,000.
 
 **`TRAVEL` and `PROFILE`** (src/fitting.stet, src/tally.stet and src/averages.stet):
-- In both, each trip that you name is counted once, or listed once as rejected or off the route. It's rejected exactly when it needs too much correction, and otherwise off the route exactly when it has no fit. A counted trip gets the fit that's described above.
-- `TRAVEL`'s `metres` is each counted trip's corrected load on each stretch times that stretch's length, added up. Its `riders` is their corrected boardings.
+- In both, each trip that you name is included once, or listed once as rejected or off the route. It's rejected exactly when it needs too much correction, and otherwise off the route exactly when it has no fit. An included trip gets the fit that's described above.
+- `TRAVEL`'s `metres` is each included trip's corrected load on each stretch times that stretch's length, added up. Its `riders` is their corrected boardings.
 - Its bands add up to `riders`, and so do its pairs when all are listed.
-- `PROFILE` prints every place, if any trip was counted. Each `boardings` and `exits` is less than 0.1 from the exact average, and `load` is the boardings shown so far less the exits shown so far.
+- `PROFILE` prints every place, if any trip was included. Each `boardings` and `exits` is less than 0.1 from the exact average, and `load` is the boardings shown so far less the exits shown so far.
 - In `PROFILE`'s figures, no load is negative, nobody gets off before boarding, and the bus ends empty.
 - The same trips give the same `stop` lines, whatever order you name them in.
 
 These are proved in two parts: fitting one saved trip, and adding up and printing the fitted trips. It's only tested that the saved route and trips are handed from one part to the other unchanged (src/measuring.stet). It's also only tested which band and pair each rider is put in, which pairs are listed, the order of bands and pairs, and `mean`.
 
-**Waiting** is only tested, for all four commands. What's proved is which of the named trips are still unfinished, and that `TRAVEL` and `PROFILE` add up nothing until their wait has returned. Each trip is checked to have finished as the reply is built, so an unfinished one can't be counted or left out.
+**Waiting** is only tested, for all four commands. What's proved is which of the named trips are still unfinished, and that `TRAVEL` and `PROFILE` add up nothing until their wait has returned. Each trip is checked to have finished as the reply is built, so an unfinished one can't be included or left out.
 
 **The rest is only tested:**
 - Reading a request's words, passing them to the proved code, sending the reply, and `ERR` lines.

@@ -57,7 +57,7 @@ fn parse_number(word: Str, largest: Size, argument: Argument) -> Size {
   number
 }
 
-// A trip that's named twice is counted once.
+// A trip that's named twice is kept once.
 fn parse_members(words: [Str]) -> List<TripId> {
   claim if succeeds {
     (every word in words { result.count(id => id == word) == 1 })

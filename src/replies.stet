@@ -71,7 +71,7 @@ pub fn for_travel(totals: Tally, top: Size, band_width: Size) -> Text {
   prove bands.map(line => line.bytes)
     == totals.bands(band_width).map(band => "band {band.from} {band.to} {band.riders}".bytes)
 
-  ok(heading + bands + pairs + uncounted_lines(totals))
+  ok(heading + bands + pairs + left_out_lines(totals))
 }
 
 pub fn for_profile(totals: Tally) -> Text {
@@ -79,17 +79,17 @@ pub fn for_profile(totals: Tally) -> Text {
 
   heading: List<Text> = [trips_line(totals)]
   stops = totals.average_trip().map(tenths => average_stop_lines(totals.route, tenths)) else []
-  ok(heading + stops + uncounted_lines(totals))
+  ok(heading + stops + left_out_lines(totals))
 }
 
 fn trips_line(totals: Tally) -> Text {
   claim result == wording.trips_line(totals.members)
 
-  "trips {totals.counted} {totals.rejected.size} {totals.off_route.size}"
+  "trips {totals.included} {totals.rejected.size} {totals.off_route.size}"
 }
 
-fn uncounted_lines(totals: Tally) -> List<Text> {
-  claim result.map(line => line.bytes) == wording.uncounted_lines(totals.members)
+fn left_out_lines(totals: Tally) -> List<Text> {
+  claim result.map(line => line.bytes) == wording.left_out_lines(totals.members)
 
   rejected = totals.rejected.map(((id, reason)) => rejected_line(id, reason))
   off_route = totals.off_route.map(id => "off_route {id}")

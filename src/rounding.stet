@@ -1,4 +1,4 @@
-// Rounds each entry of a fitted table up or down, without changing any stop's totals.
+// Rounds each entry of a scaled table up or down, without changing any stop's totals.
 //
 // Think of the table as a graph, with a node for each stop's boardings and another for its exits,
 // and an edge for each entry that isn't whole. Every total is whole, so the edges form cycles.

@@ -1,13 +1,14 @@
-// Fits a table of fractional riders to a trip's counts, by iterative proportional fitting.
+// Scales a table of fractional riders until it matches a trip's counts. The textbook name for the
+// method is iterative proportional fitting.
 import ./counts { Counts, max_total }
 
 const tolerance = 0.000_1  // in riders
 
 // `result[to][from]` is how many rode from one stop to a later one.
 //
-// In exact arithmetic, the second round fits. If no round does, this returns the last one's table,
-// since a retry would do no better, and rounding makes any table match the counts.
-pub fn fit(counts: Counts, max_rounds: Size = 100) -> List<List<F64>> {
+// In exact arithmetic, it converges in two rounds. If it never does, this returns the last round's
+// table, since a retry would do no better, and rounding makes any table match the counts.
+pub fn scale(counts: Counts, max_rounds: Size = 100) -> List<List<F64>> {
   proved require counts.is_possible() and counts.total() <= 2 * max_total
   claim is_triangle(result, counts.boardings.size)
 
@@ -50,8 +51,8 @@ fn scale_to_boardings(edit arrivals: List<List<F64>>, boarded: [F64], boardings:
   }
 }
 
-// Scales the rides that pass through each stop in turn, to fit the number who stay on there. Those
-// numbers follow from the boardings and exits, so this doesn't change the table that scaling
+// Scales the rides that pass through each stop in turn, to match the number who stay on there.
+// Those numbers follow from the boardings and exits, so this doesn't change the table that scaling
 // converges to. But without it, a long trip can be hundreds of riders out after 10,000 rounds.
 fn scale_to_staying(edit arrivals: List<List<F64>>, staying: [Int]) {
   proved require is_triangle(arrivals, staying.size)

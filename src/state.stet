@@ -193,7 +193,7 @@ pub fn State.standing(self, id: TripId, route: Route) -> Standing {
       and @saved_analysis(id) is some(saved)
       and saved.is_right_for(trip.counted)
       and match result {
-        :counted(fit, corrected, rides) => {
+        :included(fit, corrected, rides) => {
           saved == :accepted(corrected, rides) and fitting.is_best_fit(route, trip.stops, fit)
         }
         :rejected(reason) => saved == :rejected(reason)
@@ -204,7 +204,7 @@ pub fn State.standing(self, id: TripId, route: Route) -> Standing {
   match @outcome(id) {
     :accepted(corrected) => {
       fit = fitting.best_fit(route, @trip(id).stops) else return :off_route
-      :counted(fit, corrected, @tables.get(id) else panic("it has a table"))
+      :included(fit, corrected, @tables.get(id) else panic("it has a table"))
     }
     :rejected(reason) => :rejected(reason)
   }

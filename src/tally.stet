@@ -9,7 +9,7 @@ import ./trips { TripId }
 
 // What a finished trip comes to on a route. `fit` has the index of each stop's place.
 pub type Standing =
-  | counted(fit: List<Size>, corrected: Counts, rides: TravelTable)
+  | included(fit: List<Size>, corrected: Counts, rides: TravelTable)
   | rejected(TooMuchCorrection)
   | off_route
 
@@ -23,20 +23,20 @@ pub data Band { from: Int, to: Int, riders: Int }
 
 pub type Tally {
   pub readonly route: Route,
-  pub readonly counted: Int = 0,
+  pub readonly included: Int = 0,
   pub readonly rejected: List<(TripId, TooMuchCorrection)> = [],
   pub readonly off_route: List<TripId> = [],
   pub readonly riders: Int = 0,
   pub readonly metres: Int = 0,
-  by_place: Counts,  // the counted trips' corrected counts, added up at each of the route's places
+  by_place: Counts,  // the included trips' corrected counts, added up at each of the route's places
   pairs: Map<Pair, Int> = Map(),  // the riders of each pair that has any
   pub readonly members: ProofOnly<List<Member>> = proof_only([]),  // the trips that were added
 }
-  // Each trip is counted once, or named once.
-  claim @counted == @members.count(member => member.standing is :counted(_, _, _))
+  // Each trip is included once, or named once.
+  claim @included == @members.count(member => member.standing is :included(_, _, _))
   claim @rejected == @members.flat_map(rejection_of)
   claim @off_route == @members.filter(member => member.standing is :off_route).map(it => it.id)
-  claim @counted + @rejected.size + @off_route.size == @members.size
+  claim @included + @rejected.size + @off_route.size == @members.size
 
   // The totals come from the tables, and these check them against the corrected counts.
   claim if are_sound(@members) { @riders == boardings_of(@members) }
@@ -60,7 +60,7 @@ pub fn Tally.add(edit self, id: TripId, standing: Standing) {
   claim @members == old @members + [Member { id, standing }] and @route == old @route
 
   match standing {
-    :counted(fit, corrected, rides) => {
+    :included(fit, corrected, rides) => {
       (riders, metres) = add_rides(edit @pairs, @route, fit, rides)
       proof if standing.is_sound() {
         passenger_metres.rides_agree_with_loads(corrected, rides, marks(@route, fit))
@@ -70,7 +70,7 @@ pub fn Tally.add(edit self, id: TripId, standing: Standing) {
       add_counts(edit @by_place, fit, corrected)
       @riders += riders
       @metres += metres
-      @counted += 1
+      @included += 1
     }
     :rejected(reason) => @rejected.push((id, reason))
     :off_route => @off_route.push(id)
@@ -140,13 +140,13 @@ fn add_counts(edit by_place: Counts, fit: [Size], corrected: Counts) {
   }
 }
 
-// Returns the counted trips' average counts at each place, in tenths of a person.
+// Returns the included trips' average counts at each place, in tenths of a person.
 pub fn Tally.average_trip(self) -> Counts? {
-  claim (result is none) == (@counted == 0)
+  claim (result is none) == (@included == 0)
   claim if result is some(shown) { is_average(shown, @members, @route) }
   claim if result is some(shown) and are_sound(@members) { shown.is_possible() }
 
-  if @counted == 0 { none } else { averages.in_tenths(@by_place, @counted) }
+  if @included == 0 { none } else { averages.in_tenths(@by_place, @included) }
 }
 
 // Returns the metres per rider, to the nearest whole number with halves up.
@@ -185,9 +185,9 @@ pub fn Tally.busiest(self, count: Size) -> List<RankedPair> {
 
 pub spec data Member { id: TripId, standing: Standing }
 
-// Whether a counted trip's table and fit match its counts, as those from the store do.
+// Whether an included trip's table and fit match its counts, as those from the store do.
 pub spec fn Standing.is_sound(self) -> Bool {
-  if self is :counted(fit, corrected, rides) {
+  if self is :included(fit, corrected, rides) {
     corrected.is_possible() and rides.matches(corrected) and is_in_order(fit, corrected)
   } else {
     true
@@ -206,35 +206,35 @@ pub spec fn rejection_of(member: Member) -> [(TripId, TooMuchCorrection)] {
   if member.standing is :rejected(reason) { [(member.id, reason)] } else { [] }
 }
 
-// The counted trips' corrected boardings.
+// The included trips' corrected boardings.
 pub spec fn boardings_of(members: [Member]) -> Int {
-  members.sum(member => if member.standing is :counted(_, corrected, _) {
+  members.sum(member => if member.standing is :included(_, corrected, _) {
     corrected.boardings.sum()
   } else {
     0
   })
 }
 
-// Each counted trip's corrected load on each stretch, times that stretch's length.
+// Each included trip's corrected load on each stretch, times that stretch's length.
 pub spec fn load_metres_of(members: [Member], route: Route) -> Int {
-  members.sum(member => if member.standing is :counted(fit, corrected, _) {
+  members.sum(member => if member.standing is :included(fit, corrected, _) {
     passenger_metres.by_loads(corrected, marks(route, fit))
   } else {
     0
   })
 }
 
-// Whether each figure is less than a tenth from the counted trips' exact average at its place.
+// Whether each figure is less than a tenth from the included trips' exact average at its place.
 pub spec fn is_average(shown: Counts, members: [Member], route: Route) -> Bool {
-  counted = members.count(member => member.standing is :counted(_, _, _))
+  included = members.count(member => member.standing is :included(_, _, _))
   shown.boardings.size == route.places.size and every place in 0..route.places.size {
-    averages.is_within_a_tenth(shown.boardings[place], boardings_at(members, place), counted)
-      and averages.is_within_a_tenth(shown.exits[place], exits_at(members, place), counted)
+    averages.is_within_a_tenth(shown.boardings[place], boardings_at(members, place), included)
+      and averages.is_within_a_tenth(shown.exits[place], exits_at(members, place), included)
   }
 }
 
 spec fn boardings_at(members: [Member], place: Int) -> Int {
-  members.sum(member => if member.standing is :counted(fit, corrected, _) {
+  members.sum(member => if member.standing is :included(fit, corrected, _) {
     people_at(corrected.boardings, fit, place)
   } else {
     0
@@ -242,7 +242,7 @@ spec fn boardings_at(members: [Member], place: Int) -> Int {
 }
 
 spec fn exits_at(members: [Member], place: Int) -> Int {
-  members.sum(member => if member.standing is :counted(fit, corrected, _) {
+  members.sum(member => if member.standing is :included(fit, corrected, _) {
     people_at(corrected.exits, fit, place)
   } else {
     0

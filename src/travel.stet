@@ -21,7 +21,7 @@ pub fn estimate(counts: Counts, seed: u64) -> TravelTable {
   proved require counts.is_possible() and counts.total() <= 2 * max_total
   claim result.matches(counts)
 
-  to_whole_passengers(counts, rounding.round(scaling.fit(counts), seed))
+  to_whole_passengers(counts, rounding.round(scaling.scale(counts), seed))
 }
 
 // Follows the bus along its route, and at each stop lets off the counted number from among those

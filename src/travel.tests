@@ -11,7 +11,7 @@ test "a table that's already whole is kept" {
 }
 
 fn without_rounding(counts: Counts) -> TravelTable {
-  to_whole_passengers(counts, scaling.fit(counts))
+  to_whole_passengers(counts, scaling.scale(counts))
 }
 
 test "in a table that isn't whole, a lone exit goes to the origin with the largest share" {
@@ -43,7 +43,7 @@ test "rounding keeps the totals, so letting riders off changes nothing" (
   seed: u64,
 ) {
   counts = samples.driven(first, stops)
-  rounded = rounding.round(scaling.fit(counts), seed)
+  rounded = rounding.round(scaling.scale(counts), seed)
   arrivals = to_whole_passengers(counts, rounded).arrivals
   expect arrivals.map(origins => origins.map(riders => F64(riders))) == rounded
 }

@@ -44,21 +44,21 @@ pub spec fn travel_reply(totals: Tally, bands: [Band], pairs: [RankedPair]) -> [
     heading
       + bands.map(band => "band {band.from} {band.to} {band.riders}".bytes)
       + pairs.map(ranked => pair_line(totals.route, ranked))
-      + uncounted_lines(members)
+      + left_out_lines(members)
   )
 }
 
 pub spec fn profile_reply(totals: Tally, average: Counts?) -> [u8] {
   stops = if average is some(tenths) { average_stop_lines(totals.route, tenths) } else { [] }
-  ok([trips_line(totals.members)] + stops + uncounted_lines(totals.members))
+  ok([trips_line(totals.members)] + stops + left_out_lines(totals.members))
 }
 
 pub spec fn trips_line(members: [Member]) -> [u8] {
-  counted = members.count(member => member.standing is :counted(_, _, _))
-  "trips {counted} {members.flat_map(tally.rejection_of).size} {off_route(members).size}".bytes
+  included = members.count(member => member.standing is :included(_, _, _))
+  "trips {included} {members.flat_map(tally.rejection_of).size} {off_route(members).size}".bytes
 }
 
-pub spec fn uncounted_lines(members: [Member]) -> [List<u8>] {
+pub spec fn left_out_lines(members: [Member]) -> [List<u8>] {
   rejected = members.flat_map(tally.rejection_of)
   rejected.map(((id, reason)) => "rejected {id} {reason.needed} {reason.allowed}".bytes)
     + off_route(members).map(id => "off_route {id}".bytes)

@@ -20,7 +20,7 @@ test "one trip's profile is its own counts" {
   })
 }
 
-test "PROFILE averages each counted trip's corrected counts once, and names the other trips" {
+test "PROFILE averages each included trip's corrected counts once, and names the other trips" {
   with_town(() => {
     expect send("client", "PROFILE r1 h4 h1 h2 h5 h1") == """
       OK 7
@@ -93,7 +93,7 @@ test "the average bus ends its trip empty" {
   })
 }
 
-test "a profile has no stops if no trip was counted" {
+test "a profile has no stops if no trip was included" {
   with_town(() => {
     expect send("client", "PROFILE r1 h4 h5") == "OK 3\ntrips 0 1 1\nrejected h5 9 2\noff_route h4"
   })

@@ -94,7 +94,7 @@ test "even a stop that nobody used needs a later place on the route" {
   })
 }
 
-test "an empty trip is counted, and its mean is 0" {
+test "an empty trip is included, and its mean is 0" {
   with_town(() => {
     save([loop_trip])
     expect send("client", "TRAVEL r1 5 1000 h9 h8")
