@@ -4,15 +4,15 @@ import xxh
 import ./counts { Counts, max_total }
 import ./correction_sizes { correction_size, least_correction }
 import ./repair { TooMuchCorrection }
-import ./travel { TravelTable }
+import ./ride_tables { RideTable }
 import ./trips { TripId }
 
-pub type Analysis = accepted(corrected: Counts, rides: TravelTable) | rejected(TooMuchCorrection)
+pub type Analysis = accepted(corrected: Counts, rides: RideTable) | rejected(TooMuchCorrection)
 
 // The limit as README.md gives it. It doesn't use the repair's constants, so that it checks them.
 pub spec fn allowance(counted: Counts) -> Int { max(counted.total() / 10, 2) }
 
-pub spec fn is_right_to_accept(counted: Counts, corrected: Counts, rides: TravelTable) -> Bool {
+pub spec fn is_right_to_accept(counted: Counts, corrected: Counts, rides: RideTable) -> Bool {
   least_correction(counted) <= allowance(counted)
     and corrected.boardings.size == counted.boardings.size
     and corrected.is_possible()
@@ -52,7 +52,7 @@ pub fn analyze(id: TripId, counted: Counts) -> Analyzed uses nothing {
     return Analyzed { counted, found: :rejected(reason) }
   }
 
-  Analyzed { counted, found: :accepted(corrected, travel.estimate(corrected, seeds.next())) }
+  Analyzed { counted, found: :accepted(corrected, ride_tables.estimate(corrected, seeds.next())) }
 }
 
 // Each trip gets draws of its own, even if many have the same counts and nearly the same id.

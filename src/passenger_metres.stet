@@ -2,7 +2,7 @@
 //
 // Everywhere here, `marks` has each of the trip's stops' distance from the start of the route.
 import ./counts { Counts }
-import ./travel { TravelTable, rides_from }
+import ./ride_tables { RideTable, rides_from }
 
 // The load on each stretch times its length, added up.
 pub spec fn by_loads(counts: Counts, marks: [Int]) -> Int {
@@ -30,7 +30,7 @@ pub spec fn arriving(origins: [Size], marks: [Int], to: Int) -> Int {
 }
 
 // Both come to the marks where everyone got off, less the marks where everyone boarded.
-pub proof fn rides_agree_with_loads(counts: Counts, rides: TravelTable, marks: [Int]) {
+pub proof fn rides_agree_with_loads(counts: Counts, rides: RideTable, marks: [Int]) {
   require rides.matches(counts) and counts.is_possible()
   claim by_rides(rides.arrivals, marks) == by_loads(counts, marks)
 

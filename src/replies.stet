@@ -5,7 +5,7 @@ import ./routes { Route }
 import ./state { State }
 import ./summary { RankedStretch }
 import ./tally { RankedPair, Tally }
-import ./travel { TravelTable }
+import ./ride_tables { RideTable }
 import ./trips { StopName, TripId }
 import ./wording
 
@@ -117,7 +117,7 @@ fn average_stop_lines(route: Route, tenths: Counts) -> List<Text> {
 
 fn one_decimal(tenths: Size) -> Text { "{tenths / 10}.{tenths % 10}" }
 
-fn ride_lines(rides: TravelTable) -> List<Text> {
+fn ride_lines(rides: RideTable) -> List<Text> {
   claim result.map(line => line.bytes) == wording.ride_lines(rides, rides.arrivals.size)
 
   var lines = List<Text>()

@@ -9,7 +9,7 @@ import ./repair { TooMuchCorrection }
 import ./routes { Route, RouteName }
 import ./summary { Pass, Summary }
 import ./tally { Standing }
-import ./travel { TravelTable }
+import ./ride_tables { RideTable }
 import ./trips { Trip, TripId }
 
 // An analysis without its table, which is large, and which summaries don't need.
@@ -18,8 +18,8 @@ pub type Outcome = accepted(corrected: Counts) | rejected(TooMuchCorrection)
 // Trips and routes are never removed, so they're kept on disk and not in memory.
 pub type State {
   trips: store.Table<TripId, Trip, store.OnDisk> = store.Table(),
-  outcomes: store.Table<TripId, Outcome, store.OnDisk> = store.Table(),    // for finished trips
-  tables: store.Table<TripId, TravelTable, store.OnDisk> = store.Table(),  // for accepted trips
+  outcomes: store.Table<TripId, Outcome, store.OnDisk> = store.Table(),  // for finished trips
+  tables: store.Table<TripId, RideTable, store.OnDisk> = store.Table(),  // for accepted trips
   routes: store.Table<RouteName, Route, store.OnDisk> = store.Table(),
 }
 

@@ -34,7 +34,7 @@ test "no part of a finished trip can be removed" {
 test "no part of a finished trip can be replaced" {
   expect not is_allowed(state => state.trips.put("t1", short_trip(2, 2)))
   expect not is_allowed(state => state.outcomes.put("t1", :accepted(short_trip(2, 2).counted)))
-  expect not is_allowed(state => state.tables.put("t1", TravelTable { arrivals: [[], [2]] }))
+  expect not is_allowed(state => state.tables.put("t1", RideTable { arrivals: [[], [2]] }))
 }
 
 test "a route can't be removed or replaced" {

@@ -4,12 +4,12 @@ import ./counts { Counts }
 import ./passenger_metres
 import ./repair { TooMuchCorrection }
 import ./routes { Route }
-import ./travel { TravelTable }
+import ./ride_tables { RideTable }
 import ./trips { TripId }
 
 // What a finished trip comes to on a route. `fit` has the index of each stop's place.
 pub type Standing =
-  | included(fit: List<Size>, corrected: Counts, rides: TravelTable)
+  | included(fit: List<Size>, corrected: Counts, rides: RideTable)
   | rejected(TooMuchCorrection)
   | off_route
 
@@ -84,7 +84,7 @@ fn add_rides(
   edit pairs: Map<Pair, Int>,
   route: Route,
   fit: [Size],
-  rides: TravelTable,
+  rides: RideTable,
 ) -> (Int, Int) {
   claim result.0 == rides.arrivals.sum(origins => origins.sum())
   claim result.1 == passenger_metres.by_rides(rides.arrivals, marks(route, fit))

@@ -7,7 +7,7 @@ fn tally_along(distances: [Metres]) -> Tally {
 // Adds a trip that only stops at two places.
 fn Tally.add_express(edit self, from: Size, to: Size, riders: Size) {
   counts = Counts { boardings: [riders, 0], exits: [0, riders] }
-  @add("t", :included([from, to], counts, TravelTable { arrivals: [[], [riders]] }))
+  @add("t", :included([from, to], counts, RideTable { arrivals: [[], [riders]] }))
 }
 
 fn Tally.band_listing(self, width: Int) -> List<Text> {
@@ -21,7 +21,7 @@ fn Tally.pair_listing(self, count: Size) -> List<Text> {
 test "rides between the same places are added up, wherever they come in each trip" {
   var tally = tally_along([0, 100, 300, 700])
   counts = Counts { boardings: [2, 3, 0], exits: [0, 2, 3] }
-  tally.add("t1", :included([0, 1, 3], counts, TravelTable { arrivals: [[], [2], [0, 3]] }))
+  tally.add("t1", :included([0, 1, 3], counts, RideTable { arrivals: [[], [2], [0, 3]] }))
   tally.add_express(1, 3, 4)
   expect tally.included == 2 and tally.riders == 9 and tally.metres == 4400
   expect tally.pair_listing(9) == ["1-3 7", "0-1 2"]
@@ -66,7 +66,7 @@ test "rejected and off-route trips are named, and add no riders" {
 test "the average trip is over every included trip, even at places where some didn't stop" {
   var tally = tally_along([0, 1, 2, 3, 4])
   counts = Counts { boardings: [2, 3, 0], exits: [0, 2, 3] }
-  tally.add("t1", :included([0, 1, 3], counts, TravelTable { arrivals: [[], [2], [0, 3]] }))
+  tally.add("t1", :included([0, 1, 3], counts, RideTable { arrivals: [[], [2], [0, 3]] }))
   tally.add_express(1, 4, 4)
   expect tally.average_trip() == Counts { boardings: [10, 35, 0, 0, 0], exits: [0, 10, 0, 15, 20] }
 }

@@ -9,7 +9,7 @@ import ./routes { Route }
 import ./state { State }
 import ./summary { RankedStretch }
 import ./tally { Band, Member, RankedPair, Tally }
-import ./travel { TravelTable }
+import ./ride_tables { RideTable }
 import ./trips { StopName, Trip, TripId }
 
 pub spec fn ok(lines: [List<u8>]) -> [u8] {
@@ -87,17 +87,17 @@ pub spec fn average_stop_lines(route: Route, tenths: Counts) -> [List<u8>] {
 spec fn figure(tenths: Int) -> [u8] { " {tenths / 10}.{tenths % 10}".bytes }
 
 // The lines for the rides that began before the stop `end`.
-pub spec fn ride_lines(rides: TravelTable, end: Int) -> [List<u8>] {
+pub spec fn ride_lines(rides: RideTable, end: Int) -> [List<u8>] {
   range_list(0, end).flat_map(from => ride_lines_from(rides, from, rides.arrivals.size))
 }
 
 // The lines for the rides that began at `from`, and were over before the stop `end`.
-pub spec fn ride_lines_from(rides: TravelTable, from: Int, end: Int) -> [List<u8>] {
+pub spec fn ride_lines_from(rides: RideTable, from: Int, end: Int) -> [List<u8>] {
   range_list(from + 1, end).flat_map(to => ride(rides, from, to))
 }
 
 // A line if anyone rode between the two stops, or else nothing.
-spec fn ride(rides: TravelTable, from: Int, to: Int) -> [List<u8>] {
+spec fn ride(rides: RideTable, from: Int, to: Int) -> [List<u8>] {
   origins = rides.arrivals.get(to) else return []
   riders = origins.get(from) else 0
   if riders > 0 { ["ride {from + 1} {to + 1} {riders}".bytes] } else { [] }

@@ -10,7 +10,7 @@ test "a table that's already whole is kept" {
   expect table.arrivals == [[], [2], [2, 1], [4, 2, 0]]
 }
 
-fn without_rounding(counts: Counts) -> TravelTable {
+fn without_rounding(counts: Counts) -> RideTable {
   to_whole_passengers(counts, scaling.scale(counts))
 }
 

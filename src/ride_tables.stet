@@ -5,9 +5,9 @@ import ./scaling { is_triangle }
 
 // `arrivals[to][from]` is how many rode from one stop to a later one. A stop's list only has
 // entries for the stops before it, so there's no place for someone who got off before boarding.
-pub data TravelTable { arrivals: List<List<Size>> }
+pub data RideTable { arrivals: List<List<Size>> }
 
-pub spec fn TravelTable.matches(self, counts: Counts) -> Bool {
+pub spec fn RideTable.matches(self, counts: Counts) -> Bool {
   is_triangle(@arrivals, counts.boardings.size)
     and (every to, origins in @arrivals { origins.sum() == counts.exits[to] })
     and (every from, boarded in counts.boardings { rides_from(@arrivals, from) == boarded })
@@ -17,7 +17,7 @@ pub spec fn rides_from(arrivals: [List<Size>], from: Int) -> Int {
   arrivals.sum(origins => origins.get(from) else 0)
 }
 
-pub fn estimate(counts: Counts, seed: u64) -> TravelTable {
+pub fn estimate(counts: Counts, seed: u64) -> RideTable {
   proved require counts.is_possible() and counts.total() <= 2 * max_total
   claim result.matches(counts)
 
@@ -27,7 +27,7 @@ pub fn estimate(counts: Counts, seed: u64) -> TravelTable {
 // Follows the bus along its route, and at each stop lets off the counted number from among those
 // aboard. The fitted table only chooses who, so no error in it can spoil the totals. A table that's
 // whole and matches the counts comes out as it went in.
-fn to_whole_passengers(counts: Counts, fitted: [List<F64>]) -> TravelTable {
+fn to_whole_passengers(counts: Counts, fitted: [List<F64>]) -> RideTable {
   proved require counts.is_possible() and is_triangle(fitted, counts.boardings.size)
   claim result.matches(counts)
 
@@ -50,7 +50,7 @@ fn to_whole_passengers(counts: Counts, fitted: [List<F64>]) -> TravelTable {
     overdue.push(0.0)
   }
 
-  TravelTable { arrivals }
+  RideTable { arrivals }
 }
 
 // Returns how many from each origin got off.
