@@ -109,7 +109,7 @@ A route has 2 to 250 stops in driving order, each with its distance from the sta
    Each time that missed people are added, every stop that could take them gets its share, in proportion to the boardings or exits that were counted there, rounded up or down. A share of 0.3 goes up three times in ten, so that the roundings even out over many trips. If none of those stops counted anyone, the earliest takes them. **That's a guess,** since counts can't show where someone was missed. If a trip falls short at many stops, its first stops get a share of every missed boarding, and its last stops of every missed exit, which raises the loads between. That's because each shortfall is shared afresh, and it's worst on long routes with short rides. On simulated trips of 80 stops and 200 riders, who rode about four stops each, missing a tenth of the boardings made `metres` 21% too high.
 2. **Scale** (src/scaling.stet). A table in which every ride is equally likely is repeatedly scaled to fit the exits, the boardings and the number who stay on at each stop. Counts can't show who rode where, so this is an estimate, in which everyone aboard is equally likely to get off.
 3. **Round** (src/rounding.stet). Each entry goes up or down to a whole number, keeping every stop's totals. An entry of 0.3 goes up three times in ten, so that no length of ride is favored when many tables are added up. So one quiet trip's table can list an unlikely ride.
-4. **Let off** (src/ride_tables.stet). Whole passengers are let off stop by stop, following the rounded table. That only changes a table that failed to fit, and it's the step that's proved to match the counts.
+4. **Let off** (src/letting_off.stet). Whole passengers are let off stop by stop, following the rounded table. That only changes a table that failed to converge, and it's the step that's proved to match the counts.
 
 The draws that decide each rounding come from the trip's id and counts. So the same id with the same stops and counts gets the same result, on any server, whatever was sent before it. The same counts under another id may get a different one.
 

@@ -7,7 +7,7 @@ const tolerance = 0.000_1  // in riders
 // `result[to][from]` is how many rode from one stop to a later one.
 //
 // In exact arithmetic, it converges in two rounds. If it never does, this returns the last round's
-// table, since a retry would do no better, and rounding makes any table match the counts.
+// table, since a retry would do no better, and `letting_off.match_counts` mends any table.
 pub fn scale(counts: Counts, max_rounds: Size = 100) -> List<List<F64>> {
   proved require counts.is_possible() and counts.total() <= 2 * max_total
   claim is_triangle(result, counts.boardings.size)
