@@ -11,10 +11,10 @@ import ./trips { TripId }
 // one trip at a time, and lets other tasks run in between. A finished trip never changes meanwhile.
 pub fn measure(route: Route, ids: [TripId]) -> Tally {
   claim if succeeds {
-    result.route == route and result.members.map(member => member.id) == ids
+    result.route == route and result.roster.members.map(member => member.id) == ids
   }
 
-  claim before Tally.add(so_far, _, _) { give_way.calls.size == so_far.members.size }
+  claim before Tally.add(so_far, _, _) { give_way.calls.size == so_far.roster.members.size }
 
   var totals = Tally(route)
   for id in ids {

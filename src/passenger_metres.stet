@@ -1,4 +1,5 @@
-// Why a trip's rides add up to the same metres as its loads. Only proofs use this.
+// Why a trip's rides add up to the same metres as its loads, and to the same riders as its exits.
+// Only proofs use this.
 //
 // Everywhere here, `marks` has each of the trip's stops' distance from the start of the route.
 import ./counts { Counts }
@@ -38,6 +39,16 @@ pub proof fn rides_agree_with_loads(counts: Counts, rides: RideTable, marks: [In
   rides_by_ends(rides.arrivals, counts.exits, marks, size)
   departures_are_boardings(rides.arrivals, counts.boardings, marks, size)
   loads_by_ends(counts, marks, size - 1)
+}
+
+pub proof fn rides_agree_with_exits(arrivals: [List<Size>], exits: [Size]) {
+  require arrivals.size == exits.size
+  require every to, origins in arrivals { origins.sum() == exits[to] }
+  claim arrivals.sum(origins => origins.sum()) == exits.sum()
+
+  if arrivals.size > 0 {
+    rides_agree_with_exits(arrivals[..arrivals.size - 1], exits[..exits.size - 1])
+  }
 }
 
 spec fn mark(marks: [Int], stop: Int) -> Int { marks.get(stop) else 0 }

@@ -1,6 +1,7 @@
 // Writes the replies to requests that succeed. README.md describes their lines.
 import ./counts { Counts }
 import ./repair { TooMuchCorrection }
+import ./rosters { Roster }
 import ./routes { Route }
 import ./state { State }
 import ./summary { RankedStretch }
@@ -54,12 +55,12 @@ pub fn for_summary(state: State, ids: [TripId], top: Size) -> Text {
 }
 
 pub fn for_travel(totals: Tally, top: Size, band_width: Size) -> Text {
-  claim if tally.are_sound(totals.members) {
+  claim if rosters.are_sound(totals.roster.members) {
     result == wording.travel_reply(totals, totals.bands(band_width), totals.busiest(top))
   }
 
   heading: List<Text> = [
-    trips_line(totals),
+    trips_line(totals.roster),
     "total {totals.riders} {totals.metres} {totals.mean()}",
   ]
   bands = totals.bands(band_width).map(band => "band {band.from} {band.to} {band.riders}")
@@ -71,28 +72,28 @@ pub fn for_travel(totals: Tally, top: Size, band_width: Size) -> Text {
   prove bands.map(line => line.bytes)
     == totals.bands(band_width).map(band => "band {band.from} {band.to} {band.riders}".bytes)
 
-  ok(heading + bands + pairs + left_out_lines(totals))
+  ok(heading + bands + pairs + left_out_lines(totals.roster))
 }
 
 pub fn for_profile(totals: Tally) -> Text {
   claim result == wording.profile_reply(totals, totals.average_trip())
 
-  heading: List<Text> = [trips_line(totals)]
+  heading: List<Text> = [trips_line(totals.roster)]
   stops = totals.average_trip().map(tenths => average_stop_lines(totals.route, tenths)) else []
-  ok(heading + stops + left_out_lines(totals))
+  ok(heading + stops + left_out_lines(totals.roster))
 }
 
-fn trips_line(totals: Tally) -> Text {
-  claim result == wording.trips_line(totals.members)
+fn trips_line(roster: Roster) -> Text {
+  claim result == wording.trips_line(roster.members)
 
-  "trips {totals.included} {totals.rejected.size} {totals.off_route.size}"
+  "trips {roster.included} {roster.rejected.size} {roster.off_route.size}"
 }
 
-fn left_out_lines(totals: Tally) -> List<Text> {
-  claim result.map(line => line.bytes) == wording.left_out_lines(totals.members)
+fn left_out_lines(roster: Roster) -> List<Text> {
+  claim result.map(line => line.bytes) == wording.left_out_lines(roster.members)
 
-  rejected = totals.rejected.map(((id, reason)) => rejected_line(id, reason))
-  off_route = totals.off_route.map(id => "off_route {id}")
+  rejected = roster.rejected.map(((id, reason)) => rejected_line(id, reason))
+  off_route = roster.off_route.map(id => "off_route {id}")
   rejected + off_route
 }
 

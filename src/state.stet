@@ -6,9 +6,9 @@ import ./counts { Counts, max_total }
 import ./fitting
 import ./refusal { Refusal }
 import ./repair { TooMuchCorrection }
+import ./rosters { Standing }
 import ./routes { Route, RouteName }
 import ./summary { Pass, Summary }
-import ./tally { Standing }
 import ./ride_tables { RideTable }
 import ./trips { Trip, TripId }
 

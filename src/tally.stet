@@ -2,16 +2,10 @@
 import ./averages
 import ./counts { Counts }
 import ./passenger_metres
-import ./repair { TooMuchCorrection }
+import ./rosters { Member, Roster, Standing, are_sound, is_in_order }
 import ./routes { Route }
 import ./ride_tables { RideTable }
 import ./trips { TripId }
-
-// What a finished trip comes to on a route. `fit` has the index of each stop's place.
-pub type Standing =
-  | included(fit: List<Size>, corrected: Counts, rides: RideTable)
-  | rejected(TooMuchCorrection)
-  | off_route
 
 // The indexes of the places where a ride began and ended.
 pub data Pair { from: Size, to: Size }
@@ -23,33 +17,24 @@ pub data Band { from: Int, to: Int, riders: Int }
 
 pub type Tally {
   pub readonly route: Route,
-  pub readonly included: Int = 0,
-  pub readonly rejected: List<(TripId, TooMuchCorrection)> = [],
-  pub readonly off_route: List<TripId> = [],
+  pub readonly roster: Roster = Roster(),
   pub readonly riders: Int = 0,
   pub readonly metres: Int = 0,
   by_place: Counts,  // the included trips' corrected counts, added up at each of the route's places
   pairs: Map<Pair, Int> = Map(),  // the riders of each pair that has any
-  pub readonly members: ProofOnly<List<Member>> = proof_only([]),  // the trips that were added
 }
-  // Each trip is included once, or named once.
-  claim @included == @members.count(member => member.standing is :included(_, _, _))
-  claim @rejected == @members.flat_map(rejection_of)
-  claim @off_route == @members.filter(member => member.standing is :off_route).map(it => it.id)
-  claim @included + @rejected.size + @off_route.size == @members.size
-
   // The totals come from the tables, and these check them against the corrected counts.
-  claim if are_sound(@members) { @riders == boardings_of(@members) }
-  claim if are_sound(@members) { @metres == load_metres_of(@members, @route) }
+  claim if are_sound(@roster.members) { @riders == boardings_of(@roster.members) }
+  claim if are_sound(@roster.members) { @metres == load_metres_of(@roster.members, @route) }
   claim @pairs.values().sum() == @riders
 
   claim @by_place.boardings.size == @route.places.size
   claim every place in 0..@by_place.boardings.size {
-    @by_place.boardings[place] == boardings_at(@members, place)
-      and @by_place.exits[place] == exits_at(@members, place)
+    @by_place.boardings[place] == boardings_at(@roster.members, place)
+      and @by_place.exits[place] == exits_at(@roster.members, place)
   }
 
-  claim if are_sound(@members) { @by_place.is_possible() }
+  claim if are_sound(@roster.members) { @by_place.is_possible() }
 
 pub fn Tally.new(take route: Route) -> Tally {
   nobody: List<Size> = List.filled(route.places.size, 0)
@@ -57,26 +42,21 @@ pub fn Tally.new(take route: Route) -> Tally {
 }
 
 pub fn Tally.add(edit self, id: TripId, standing: Standing) {
-  claim @members == old @members + [Member { id, standing }] and @route == old @route
+  claim @roster.members == old @roster.members + [Member { id, standing }] and @route == old @route
 
-  match standing {
-    :included(fit, corrected, rides) => {
-      (riders, metres) = add_rides(edit @pairs, @route, fit, rides)
-      proof if standing.is_sound() {
-        passenger_metres.rides_agree_with_loads(corrected, rides, marks(@route, fit))
-        rides_agree_with_exits(rides.arrivals, corrected.exits)
-      }
-
-      add_counts(edit @by_place, fit, corrected)
-      @riders += riders
-      @metres += metres
-      @included += 1
+  if standing is :included(fit, corrected, rides) {
+    (riders, metres) = add_rides(edit @pairs, @route, fit, rides)
+    proof if standing.is_sound() {
+      passenger_metres.rides_agree_with_loads(corrected, rides, marks(@route, fit))
+      passenger_metres.rides_agree_with_exits(rides.arrivals, corrected.exits)
     }
-    :rejected(reason) => @rejected.push((id, reason))
-    :off_route => @off_route.push(id)
+
+    add_counts(edit @by_place, fit, corrected)
+    @riders += riders
+    @metres += metres
   }
 
-  @members = proof_only(@members + [Member { id, standing }])
+  @roster.add(id, standing)
 }
 
 // Returns how many rode on the trip, and their metres.
@@ -142,11 +122,11 @@ fn add_counts(edit by_place: Counts, fit: [Size], corrected: Counts) {
 
 // Returns the included trips' average counts at each place, in tenths of a person.
 pub fn Tally.average_trip(self) -> Counts? {
-  claim (result is none) == (@included == 0)
-  claim if result is some(shown) { is_average(shown, @members, @route) }
-  claim if result is some(shown) and are_sound(@members) { shown.is_possible() }
+  claim (result is none) == (@roster.included == 0)
+  claim if result is some(shown) { is_average(shown, @roster.members, @route) }
+  claim if result is some(shown) and are_sound(@roster.members) { shown.is_possible() }
 
-  if @included == 0 { none } else { averages.in_tenths(@by_place, @included) }
+  if @roster.included == 0 { none } else { averages.in_tenths(@by_place, @roster.included) }
 }
 
 // Returns the metres per rider, to the nearest whole number with halves up.
@@ -182,29 +162,6 @@ pub fn Tally.busiest(self, count: Size) -> List<RankedPair> {
 }
 
 // ## What the totals should be
-
-pub spec data Member { id: TripId, standing: Standing }
-
-// Whether an included trip's table and fit match its counts, as those from the store do.
-pub spec fn Standing.is_sound(self) -> Bool {
-  if self is :included(fit, corrected, rides) {
-    corrected.is_possible() and rides.matches(corrected) and is_in_order(fit, corrected)
-  } else {
-    true
-  }
-}
-
-spec fn is_in_order(fit: [Size], corrected: Counts) -> Bool {
-  fit.size == corrected.boardings.size and every stop in 1..fit.size { fit[stop - 1] < fit[stop] }
-}
-
-pub spec fn are_sound(members: [Member]) -> Bool {
-  every member in members { member.standing.is_sound() }
-}
-
-pub spec fn rejection_of(member: Member) -> [(TripId, TooMuchCorrection)] {
-  if member.standing is :rejected(reason) { [(member.id, reason)] } else { [] }
-}
 
 // The included trips' corrected boardings.
 pub spec fn boardings_of(members: [Member]) -> Int {
@@ -258,18 +215,8 @@ spec fn people_at(people: [Size], fit: [Size], place: Int) -> Int {
 
 // The order in which trips were named makes no difference to their average.
 pub proof fn order_is_ignored(a: Tally, b: Tally) {
-  require a.route == b.route and is_permutation(a.members, b.members)
+  require a.route == b.route and is_permutation(a.roster.members, b.roster.members)
   claim a.average_trip() == b.average_trip()
 }
 
 spec fn marks(route: Route, fit: [Size]) -> [Int] { fit.map(place => route.metres_at(place)) }
-
-proof fn rides_agree_with_exits(arrivals: [List<Size>], exits: [Size]) {
-  require arrivals.size == exits.size
-  require every to, origins in arrivals { origins.sum() == exits[to] }
-  claim arrivals.sum(origins => origins.sum()) == exits.sum()
-
-  if arrivals.size > 0 {
-    rides_agree_with_exits(arrivals[..arrivals.size - 1], exits[..exits.size - 1])
-  }
-}

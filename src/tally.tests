@@ -1,3 +1,4 @@
+import ./repair { TooMuchCorrection }
 import ./routes { Metres, Place }
 
 fn tally_along(distances: [Metres]) -> Tally {
@@ -23,7 +24,7 @@ test "rides between the same places are added up, wherever they come in each tri
   counts = Counts { boardings: [2, 3, 0], exits: [0, 2, 3] }
   tally.add("t1", :included([0, 1, 3], counts, RideTable { arrivals: [[], [2], [0, 3]] }))
   tally.add_express(1, 3, 4)
-  expect tally.included == 2 and tally.riders == 9 and tally.metres == 4400
+  expect tally.roster.included == 2 and tally.riders == 9 and tally.metres == 4400
   expect tally.pair_listing(9) == ["1-3 7", "0-1 2"]
   expect tally.pair_listing(1) == ["1-3 7"]
 }
@@ -59,8 +60,8 @@ test "rejected and off-route trips are named, and add no riders" {
   var tally = tally_along([0, 1])
   tally.add("t1", :off_route)
   tally.add("t2", :rejected(TooMuchCorrection { needed: 9, allowed: 2 }))
-  expect tally.off_route == ["t1"] and tally.rejected.map(((id, _)) => id) == ["t2"]
-  expect tally.included == 0 and tally.riders == 0 and tally.pair_listing(9).is_empty()
+  expect tally.roster.off_route == ["t1"] and tally.roster.rejected.map(((id, _)) => id) == ["t2"]
+  expect tally.roster.included == 0 and tally.riders == 0 and tally.pair_listing(9).is_empty()
 }
 
 test "the average trip is over every included trip, even at places where some didn't stop" {

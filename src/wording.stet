@@ -5,10 +5,11 @@
 import ./analysis { Analysis, allowance }
 import ./counts { Counts }
 import ./correction_sizes { least_correction }
+import ./rosters { Member }
 import ./routes { Route }
 import ./state { State }
 import ./summary { RankedStretch }
-import ./tally { Band, Member, RankedPair, Tally }
+import ./tally { Band, RankedPair, Tally }
 import ./ride_tables { RideTable }
 import ./trips { StopName, Trip, TripId }
 
@@ -34,7 +35,7 @@ pub spec fn summary_reply(state: State, ids: [TripId], ranked: [RankedStretch]) 
 
 // Its riders and metres are worked out here from the corrected counts, and not from the tables.
 pub spec fn travel_reply(totals: Tally, bands: [Band], pairs: [RankedPair]) -> [u8] {
-  members = totals.members
+  members = totals.roster.members
   metres = tally.load_metres_of(members, totals.route)
   heading = [
     trips_line(members),
@@ -50,16 +51,16 @@ pub spec fn travel_reply(totals: Tally, bands: [Band], pairs: [RankedPair]) -> [
 
 pub spec fn profile_reply(totals: Tally, average: Counts?) -> [u8] {
   stops = if average is some(tenths) { average_stop_lines(totals.route, tenths) } else { [] }
-  ok([trips_line(totals.members)] + stops + left_out_lines(totals.members))
+  ok([trips_line(totals.roster.members)] + stops + left_out_lines(totals.roster.members))
 }
 
 pub spec fn trips_line(members: [Member]) -> [u8] {
   included = members.count(member => member.standing is :included(_, _, _))
-  "trips {included} {members.flat_map(tally.rejection_of).size} {off_route(members).size}".bytes
+  "trips {included} {members.flat_map(rosters.rejection_of).size} {off_route(members).size}".bytes
 }
 
 pub spec fn left_out_lines(members: [Member]) -> [List<u8>] {
-  rejected = members.flat_map(tally.rejection_of)
+  rejected = members.flat_map(rosters.rejection_of)
   rejected.map(((id, reason)) => "rejected {id} {reason.needed} {reason.allowed}".bytes)
     + off_route(members).map(id => "off_route {id}".bytes)
 }
