@@ -157,7 +157,7 @@ These proofs, and those of the replies below, trust the store library to read ba
 - It lists the `top` busiest stretches that the accepted trips drove, or all of them if there are fewer. Each appears once, busiest first with ties by name, and its `riders`, `passes` and `peak` come from the corrected counts.
 - It's refused for too many stretches exactly when there are over 10,000.
 
-**`TRAVEL` and `PROFILE`** (src/fitting.stet, src/tally.stet and src/averages.stet):
+**`TRAVEL` and `PROFILE`** (src/fitting.stet, src/rosters.stet, src/travel_totals.stet, src/profile_totals.stet and src/averages.stet):
 - In both, each trip that you name is included once, or listed once as rejected or off the route. It's rejected exactly when it needs too much correction, and otherwise off the route exactly when it has no fit. An included trip gets the fit that's described above.
 - `TRAVEL`'s `metres` is each included trip's corrected load on each stretch times that stretch's length, added up. Its `riders` is their corrected boardings.
 - Its bands add up to `riders`, and so do its pairs when all are listed.

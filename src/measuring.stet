@@ -2,27 +2,44 @@
 import error
 import tasks
 import server/store
+import ./profile_totals { ProfileTotals }
+import ./rosters { Standing }
 import ./routes { Route }
 import ./state { database }
-import ./tally { Tally }
+import ./travel_totals { TravelTotals }
 import ./trips { TripId }
+
+pub fn for_travel(route: Route, ids: [TripId]) -> TravelTotals {
+  claim if succeeds {
+    result.route == route and result.roster.members.map(it => it.id) == ids
+  }
+
+  claim before TravelTotals.add(so_far, _, _) { give_way.calls.size == so_far.roster.members.size }
+
+  var totals = TravelTotals(route)
+  read_each(route, ids, (id, standing) => totals.add(id, standing))
+  totals
+}
+
+pub fn for_profile(route: Route, ids: [TripId]) -> ProfileTotals {
+  claim if succeeds {
+    result.route == route and result.roster.members.map(it => it.id) == ids
+  }
+
+  claim before ProfileTotals.add(so_far, _, _) { give_way.calls.size == so_far.roster.members.size }
+
+  var totals = ProfileTotals(route)
+  read_each(route, ids, (id, standing) => totals.add(id, standing))
+  totals
+}
 
 // The trips have to have finished. Their tables may have 300 million entries in all, so it reads
 // one trip at a time, and lets other tasks run in between. A finished trip never changes meanwhile.
-pub fn measure(route: Route, ids: [TripId]) -> Tally {
-  claim if succeeds {
-    result.route == route and result.roster.members.map(member => member.id) == ids
-  }
-
-  claim before Tally.add(so_far, _, _) { give_way.calls.size == so_far.roster.members.size }
-
-  var totals = Tally(route)
+fn read_each(route: Route, ids: [TripId], add: fn(TripId, Standing)) {
   for id in ids {
-    totals.add(id, store.read_state(database.state(), state => state.standing(id, route)))
+    add(id, store.read_state(database.state(), state => state.standing(id, route)))
     give_way()
   }
-
-  totals
 }
 
 // Lets other tasks run, every time. With `yield_now`, 200 TRAVELs at once kept a new client waiting

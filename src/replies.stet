@@ -1,11 +1,12 @@
 // Writes the replies to requests that succeed. README.md describes their lines.
 import ./counts { Counts }
+import ./profile_totals { ProfileTotals }
 import ./repair { TooMuchCorrection }
 import ./rosters { Roster }
 import ./routes { Route }
 import ./state { State }
 import ./summary { RankedStretch }
-import ./tally { RankedPair, Tally }
+import ./travel_totals { RankedPair, TravelTotals }
 import ./ride_tables { RideTable }
 import ./trips { StopName, TripId }
 import ./wording
@@ -54,7 +55,7 @@ pub fn for_summary(state: State, ids: [TripId], top: Size) -> Text {
   ok(heading + totals.busiest(top).map(stretch_line) + rejected)
 }
 
-pub fn for_travel(totals: Tally, top: Size, band_width: Size) -> Text {
+pub fn for_travel(totals: TravelTotals, top: Size, band_width: Size) -> Text {
   claim if rosters.are_sound(totals.roster.members) {
     result == wording.travel_reply(totals, totals.bands(band_width), totals.busiest(top))
   }
@@ -75,7 +76,7 @@ pub fn for_travel(totals: Tally, top: Size, band_width: Size) -> Text {
   ok(heading + bands + pairs + left_out_lines(totals.roster))
 }
 
-pub fn for_profile(totals: Tally) -> Text {
+pub fn for_profile(totals: ProfileTotals) -> Text {
   claim result == wording.profile_reply(totals, totals.average_trip())
 
   heading: List<Text> = [trips_line(totals.roster)]

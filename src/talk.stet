@@ -9,9 +9,8 @@ import ./measuring
 import ./protocol
 import ./refusal { Refusal }
 import ./replies
-import ./routes { RouteName }
+import ./routes { Route, RouteName }
 import ./state { database }
-import ./tally { Tally }
 import ./trips { TripId }
 import ./waiting
 import ./work
@@ -66,7 +65,8 @@ fn send(edit connection: listener.Connection, reply: Str) {
 }
 
 fn respond(edit connection: listener.Connection, line: [u8]) -> Text {
-  claim before measuring.measure(_, named) { waiting.until_finished(ids: named) returned _ }
+  claim before measuring.for_travel(_, named) { waiting.until_finished(ids: named) returned _ }
+  claim before measuring.for_profile(_, named) { waiting.until_finished(ids: named) returned _ }
 
   match protocol.parse(line) {
     :trip(id, trip) => {
@@ -86,22 +86,25 @@ fn respond(edit connection: listener.Connection, line: [u8]) -> Text {
       replies.ok([])
     }
     :travel(route_name, top, band, ids) => {
-      replies.for_travel(wait_and_measure(edit connection, route_name, ids), top, band)
+      route = find_route_and_wait(edit connection, route_name, ids)
+      replies.for_travel(measuring.for_travel(route, ids), top, band)
     }
     :profile(route_name, ids) => {
-      replies.for_profile(wait_and_measure(edit connection, route_name, ids))
+      route = find_route_and_wait(edit connection, route_name, ids)
+      replies.for_profile(measuring.for_profile(route, ids))
     }
   }
 }
 
-fn wait_and_measure(
+// An unknown route is refused before any wait for the trips.
+fn find_route_and_wait(
   edit connection: listener.Connection,
   route_name: RouteName,
   ids: [TripId],
-) -> Tally {
+) -> Route {
   route = store.read_state(database.state(), state => state.route(route_name))
   waiting.until_finished(edit connection, ids)
-  measuring.measure(route, ids)
+  route
 }
 
 pub fn send_goodbye(socket: net.Conn, reason: listener.EndReason) {

@@ -5,11 +5,12 @@
 import ./analysis { Analysis, allowance }
 import ./counts { Counts }
 import ./correction_sizes { least_correction }
+import ./profile_totals { ProfileTotals }
 import ./rosters { Member }
 import ./routes { Route }
 import ./state { State }
 import ./summary { RankedStretch }
-import ./tally { Band, RankedPair, Tally }
+import ./travel_totals { Band, RankedPair, TravelTotals }
 import ./ride_tables { RideTable }
 import ./trips { StopName, Trip, TripId }
 
@@ -34,12 +35,12 @@ pub spec fn summary_reply(state: State, ids: [TripId], ranked: [RankedStretch]) 
 }
 
 // Its riders and metres are worked out here from the corrected counts, and not from the tables.
-pub spec fn travel_reply(totals: Tally, bands: [Band], pairs: [RankedPair]) -> [u8] {
+pub spec fn travel_reply(totals: TravelTotals, bands: [Band], pairs: [RankedPair]) -> [u8] {
   members = totals.roster.members
-  metres = tally.load_metres_of(members, totals.route)
+  metres = travel_totals.load_metres_of(members, totals.route)
   heading = [
     trips_line(members),
-    "total {tally.boardings_of(members)} {metres} {totals.mean()}".bytes,
+    "total {travel_totals.boardings_of(members)} {metres} {totals.mean()}".bytes,
   ]
   ok(
     heading
@@ -49,7 +50,7 @@ pub spec fn travel_reply(totals: Tally, bands: [Band], pairs: [RankedPair]) -> [
   )
 }
 
-pub spec fn profile_reply(totals: Tally, average: Counts?) -> [u8] {
+pub spec fn profile_reply(totals: ProfileTotals, average: Counts?) -> [u8] {
   stops = if average is some(tenths) { average_stop_lines(totals.route, tenths) } else { [] }
   ok([trips_line(totals.roster.members)] + stops + left_out_lines(totals.roster.members))
 }

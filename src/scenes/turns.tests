@@ -51,7 +51,7 @@ test "one address's backlog leaves another address's trip free to finish" {
 
 // The real scheduler sometimes lets a short call run ahead, but the simulated one repeats exactly.
 // The calls last nearly twice as long as the new client needs. With many more trips, they'd outlast
-// it even if `measuring.measure` didn't give way.
+// it even if `measuring.read_each` didn't give way.
 test "a new client is served before any of a hundred short TRAVELs finishes" {
   ids = numbered("short")[..160]
   with_public_server(() => {
