@@ -40,6 +40,7 @@ pub type Analyzed { pub readonly counted: Counts, pub readonly found: Analysis }
 
 // It uses no clock, randomness or saved data, so the same id and counts always get the same result.
 pub fn analyze(id: TripId, counted: Counts) -> Analyzed uses nothing {
+  // This is `total()`, spelled out so that it's tested on the counts that come from the store.
   require counted.boardings.sum() + counted.exits.sum() <= max_total
   claim result.counted == counted
 

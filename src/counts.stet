@@ -11,6 +11,8 @@ pub data Counts { boardings: List<Size>, exits: List<Size> }
 
 pub fn Counts.stop_count(self) -> Size { @boardings.size }
 
+// Only claims and proofs can call this, since its sum is exact and can't overflow. Code that runs,
+// which includes a plain `require`, has to add the two sums itself.
 pub spec fn Counts.total(self) -> Int { @boardings.sum() + @exits.sum() }
 
 // How many people are on the bus as it leaves a stop.

@@ -42,8 +42,9 @@ fn read_each(route: Route, ids: [TripId], add: fn(TripId, Standing)) {
   }
 }
 
-// Lets other tasks run, every time. With `yield_now`, 200 TRAVELs at once kept a new client waiting
-// until they were done, and a simulation can't tell the two apart.
+// Lets other tasks run, every time. `yield_now` only does after a millisecond's work, which isn't
+// enough here: with it, 200 short TRAVELs at once kept a new client waiting until they were done.
+// A simulation can't tell the two apart, so the claims do.
 fn give_way() {
   claim tasks.Tasks.sleep called
   claim never uses tasks except [tasks.sleep]

@@ -24,7 +24,7 @@ pub fn correct(counted: Counts, seed: u64) -> Counts {
   // **Small corrections.** See `none_is_smaller` for why nothing smaller would do.
   spec least = least_correction(counted)
   claim if succeeds { correction_size(counted, result) == least }
-  claim fails == (least > 2 and 10 * least > counted.boardings.sum() + counted.exits.sum())
+  claim fails == (least > 2 and 10 * least > counted.total())
   claim if fails TooMuchCorrection(reason) {
     reason.needed == least and reason.allowed == max(counted.total() / 10, 2)
   }

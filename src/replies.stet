@@ -40,7 +40,7 @@ pub fn for_trip(state: State, id: TripId) -> Text {
 
 // The trips have to have finished.
 pub fn for_summary(state: State, ids: [TripId], top: Size) -> Text {
-  claim fails == (summary.stretch_count(state.passes(ids)) > 10_000)
+  claim fails == summary.has_too_many_stretches(state.passes(ids))
   claim if succeeds and state.is_valid() {
     any ranked: List<RankedStretch> {
       summary.is_ranking(ranked, state.passes(ids), top)

@@ -72,6 +72,7 @@ pub proof fn new_state_is_valid() { claim State {}.is_valid() }
 
 // Returns whether the trip is new. Sending the same one again is harmless, so a client can retry.
 pub fn State.add_trip(edit self, id: TripId, trip: Trip) -> Bool {
+  // This is `total()`, spelled out so that it's tested before the trip is saved.
   require trip.counted.boardings.sum() + trip.counted.exits.sum() <= max_total
   claim fails == ((old self).sent(id) is some(earlier) and earlier != trip)
   claim if succeeds {
@@ -147,7 +148,7 @@ pub fn State.summarize(self, ids: [TripId]) -> Summary {
       and every id in ids { @is_finished(id) }
   }
 
-  claim fails == (summary.stretch_count(@passes(ids)) > 10_000)
+  claim fails == summary.has_too_many_stretches(@passes(ids))
 
   var totals = Summary()
   for done, id in ids {

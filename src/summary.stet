@@ -37,7 +37,7 @@ pub fn Summary.add_rejected(edit self, id: TripId, reason: TooMuchCorrection) {
 pub fn Summary.add_accepted(edit self, stops: [StopName], corrected: Counts) {
   require stops.size == corrected.stop_count()
   claim @passes == old @passes + passes_of(stops, corrected)
-  claim fails == (stretch_count(@passes) > 10_000)
+  claim fails == has_too_many_stretches(@passes)
 
   loads = corrected.loads()
   for stop in 0..stops.size - 1 {
@@ -101,11 +101,14 @@ spec fn loads_on(stretch: Stretch, passes: [Pass]) -> [Int] {
 }
 
 // How many different stretches were driven.
-pub spec fn stretch_count(passes: [Pass]) -> Int {
+spec fn stretch_count(passes: [Pass]) -> Int {
   last = passes.last() else return 0
   earlier = passes[..passes.size - 1]
   stretch_count(earlier) + if earlier.any(pass => pass.stretch == last.stretch) { 0 } else { 1 }
 }
+
+// The limit as README.md gives it. It doesn't use `max_stretches`, so that it checks that constant.
+pub spec fn has_too_many_stretches(passes: [Pass]) -> Bool { stretch_count(passes) > 10_000 }
 
 pub proof fn more_passes_lose_no_stretch(passes: [Pass], more: [Pass]) {
   claim stretch_count(passes + more) >= stretch_count(passes)

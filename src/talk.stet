@@ -38,6 +38,8 @@ pub fn handle_connection(edit connection: listener.Connection) {
     line = connection.read_line(max_line_size)
     if protocol.is_blank(line) {
       // There's no reply to wait for, so a flood of these would otherwise hold up other clients.
+      // `yield_now` only gives way after a millisecond's work, which is enough here. Giving way at
+      // every line, as `measuring.give_way` does, made 1,000 of them take 0.7 s on a busy server.
       if not tasks.yield_now() { return }
       continue
     }
