@@ -70,9 +70,10 @@ fn add_rides(
       invariant pairs.values().sum() == (old pairs).values().sum() + all_riders
 
       if riders == 0 { continue }
-      pairs.get_or_insert(Pair { from: fit[from], to: fit[to] }, 0) += riders
+      pair = Pair { from: fit[from], to: fit[to] }
       all_riders += riders
-      metres += riders * route.distance(fit[from], fit[to])
+      metres += riders * route.distance(pair.from, pair.to)
+      pairs.get_or_insert(pair, 0) += riders
     }
   }
 
