@@ -1,8 +1,8 @@
 // All the work that's done for one trip.
 import random
 import xxh
-import ./counts { Counts, max_total }
 import ./correction_sizes { correction_size, least_correction }
+import ./counts { Counts, max_total }
 import ./repair { TooMuchCorrection }
 import ./ride_tables { RideTable }
 import ./trips { TripId }

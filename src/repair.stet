@@ -4,8 +4,8 @@
 // The only counts that it removes are those that nothing could explain: exits at the first stop,
 // and boardings at the last.
 import random
-import ./counts { Counts, max_total }
 import ./correction_sizes { correction_size, correction_size_before, least_correction, shortfall }
+import ./counts { Counts, max_total }
 
 const allowed_percent = 10
 const always_allowed = 2  // Otherwise one missed person would reject a quiet trip.

@@ -2,12 +2,12 @@
 import ./counts { Counts }
 import ./profile_totals { ProfileTotals }
 import ./repair { TooMuchCorrection }
+import ./ride_tables { RideTable }
 import ./rosters { Roster }
 import ./routes { Route }
 import ./state { State }
 import ./summary { RankedStretch }
 import ./travel_totals { RankedPair, TravelTotals }
-import ./ride_tables { RideTable }
 import ./trips { StopName, TripId }
 import ./wording
 

@@ -6,10 +6,10 @@ import ./counts { Counts, max_total }
 import ./fitting
 import ./refusal { Refusal }
 import ./repair { TooMuchCorrection }
+import ./ride_tables { RideTable }
 import ./rosters { Standing }
 import ./routes { Route, RouteName }
 import ./summary { Pass, Summary }
-import ./ride_tables { RideTable }
 import ./trips { Trip, TripId }
 
 // An analysis without its table, which is large, and which summaries don't need.

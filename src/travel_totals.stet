@@ -1,8 +1,8 @@
 // Adds up the rides of finished trips along a route, for TRAVEL to say how far people rode.
 import ./passenger_metres
+import ./ride_tables { RideTable }
 import ./rosters { Member, Roster, Standing, are_sound }
 import ./routes { Route }
-import ./ride_tables { RideTable }
 import ./trips { TripId }
 
 // The indexes of the places where a ride began and ended.

@@ -3,15 +3,15 @@
 // Whether a trip is rejected, its corrections, `needed` and `allowed` are all worked out here from
 // the counts that were sent, and not read from its saved result.
 import ./analysis { Analysis, allowance }
-import ./counts { Counts }
 import ./correction_sizes { least_correction }
+import ./counts { Counts }
 import ./profile_totals { ProfileTotals }
+import ./ride_tables { RideTable }
 import ./rosters { Member }
 import ./routes { Route }
 import ./state { State }
 import ./summary { RankedStretch }
 import ./travel_totals { Band, RankedPair, TravelTotals }
-import ./ride_tables { RideTable }
 import ./trips { StopName, Trip, TripId }
 
 pub spec fn ok(lines: [List<u8>]) -> [u8] {
